@@ -1,0 +1,60 @@
+fn gray(level: Int) -> Color { colors.rgb(u8(level), u8(level), u8(level)) }
+
+fn look(paint: Pigment, thickness: F64, ground: Color) -> Color {
+  color_of(paint.layer(thickness).over(reflectance_of(ground)))
+}
+
+test "every possible paint looks as it was recorded, over white and over black" {
+  for white in 0..=255 {
+    for black in 0..=white {
+      paint = Pigment(gray(white), gray(black))
+      expect look(paint, 1, gray(255)) == gray(white)
+      expect look(paint, 1, gray(0)) == gray(black)
+    }
+  }
+}
+
+test "red, green and blue are kept apart" {
+  lapis = Pigment(colors.rgb(40, 70, 170), colors.rgb(8, 14, 50))
+  expect look(lapis, 1, gray(255)) == colors.rgb(40, 70, 170)
+  expect look(lapis, 1, gray(0)) == colors.rgb(8, 14, 50)
+}
+
+test "a paint that's lighter over black in any channel is impossible" {
+  expect is_possible(gray(9), gray(9))
+  lighter = each(colors.rgb(10, 0, 0), colors.rgb(0, 10, 0), colors.rgb(0, 0, 10))
+  expect not is_possible(gray(9), lighter)
+}
+
+test "a layer with no thickness leaves the ground as it was" (a: u8, b: u8, ground: u8) {
+  expect look(Pigment(gray(max(a, b)), gray(min(a, b))), 0, gray(ground)) == gray(ground)
+}
+
+test "a layer never gives out more light than it gets" (a: u8, b: u8, hundredths: u32) {
+  response = Coefficients.fit(max(a, b), min(a, b)).response(F64(hundredths) / 100)
+  expect response.reflected >= 0 and response.transmitted >= 0
+  expect response.reflected + response.transmitted <= 1
+}
+
+// Kubelka and Munk's differential equation, dR/dx = S(1 - R)² - 2KR, taken in many small steps.
+test "a layer follows the model's differential equation" (a: u8, b: u8, ground: u8, percent: u8) {
+  paint = Coefficients.fit(max(a, b), min(a, b))
+  thickness = F64(percent) / 100
+  steps = 20_000
+  step = thickness / F64(steps)
+  var light = F64(ground) / 255
+  for _ in 0..steps {
+    // The scattering term is implicit, which keeps the steps stable for a dense white paint.
+    scattered = paint.scattering * (1 - light) * step
+    light = (light + scattered) / (1 + scattered + 2 * paint.absorption * step)
+  }
+
+  expect paint.response(thickness).over(F64(ground) / 255).is_near(light, 0.001)
+}
+
+test "blue glazed over yellow makes green" {
+  yellow = Pigment(colors.rgb(250, 220, 40), colors.rgb(30, 25, 5))
+  blue = Pigment(colors.rgb(40, 150, 210), colors.rgb(2, 10, 20))
+  mixed = color_of(blue.layer(1).over(yellow.layer(1).over(reflectance_of(gray(255)))))
+  expect mixed.green() > 2 * Int(mixed.red()) and mixed.green() > 2 * Int(mixed.blue())
+}
