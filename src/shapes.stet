@@ -1,0 +1,143 @@
+// The shapes of washes and reserves. Each can say how deep inside it a point is, which is all that
+// painting needs. Lengths are in pixels, and y grows downward.
+import math { pi }
+import vectors { vec2 }
+
+pub type Point = vectors.Vec2<F64>
+pub type Corners = List<Point> where it.size >= 3
+pub type Waypoints = List<Point> where it.size >= 2
+
+// The upright rectangle around a shape.
+pub data Bounds { low: Point, high: Point }
+
+data Ellipse { center: Point, radii: Point }
+
+// One place where the brush touches the paper along a stroke.
+data Dab { center: Point, radius: F64 }
+
+type Form = ellipse(Ellipse) | outline(List<Point>) | stroke(List<Dab>)
+
+pub type Shape { form: Form, pub readonly bounds: Bounds }
+
+// A curve is drawn as this many straight pieces between each two of its points.
+const pieces_per_span = 8
+
+fn bounds_around(points: [Point], margin: F64) -> Bounds {
+  var low = points[0], high = points[0]
+  for point in points {
+    low = low.min(point)
+    high = high.max(point)
+  }
+
+  Bounds { low: low - vec2(margin, margin), high: high + vec2(margin, margin) }
+}
+
+// Adds the Catmull-Rom curve that runs from `start` up to `end`, leaving out `end` itself.
+fn add_span(edit curve: List<Point>, before: Point, start: Point, end: Point, after: Point) {
+  for piece in 0..pieces_per_span {
+    t = F64(piece) / F64(pieces_per_span)
+    bend = (start * 2 - before - end) * (1 - t) + (end * 2 - start - after) * t
+    curve.push(start.mix(end, t) + bend * (t * (1 - t) / 2))
+  }
+}
+
+pub fn ellipse(center: Point, radii: Point) -> Shape {
+  require radii.x > 0 and radii.y > 0
+
+  Shape {
+    form: :ellipse(Ellipse { center, radii }),
+    bounds: Bounds { low: center - radii, high: center + radii },
+  }
+}
+
+pub fn polygon(corners: Corners) -> Shape {
+  Shape { form: :outline(corners), bounds: bounds_around(corners, 0) }
+}
+
+pub fn rectangle(corner: Point, opposite: Point) -> Shape {
+  polygon([corner, vec2(opposite.x, corner.y), opposite, vec2(corner.x, opposite.y)])
+}
+
+// A smooth closed curve through the points.
+pub fn blob(points: Corners) -> Shape {
+  count = points.size
+  var curve = List<Point>()
+  for at, point in points {
+    before = points[(at + count - 1) % count]
+    add_span(edit curve, before, point, points[(at + 1) % count], points[(at + 2) % count])
+  }
+
+  polygon(curve)
+}
+
+// The mark of a round brush, which curves through the points and tapers toward both ends.
+pub fn stroke(width: F64, points: Waypoints) -> Shape {
+  last = points.size - 1
+  var curve = List<Point>()
+  for at in 0..last {
+    after = points[min(at + 2, last)]
+    add_span(edit curve, points[max(at - 1, 0)], points[at], points[at + 1], after)
+  }
+
+  curve.push(points[last])
+  dabs = List.filled_by(curve.size, at => {
+    pressure = 0.2 + 0.8 * (pi * F64(at) / F64(curve.size - 1)).sin()
+    Dab { center: curve[at], radius: width / 2 * pressure }
+  })
+
+  Shape { form: :stroke(dabs), bounds: bounds_around(curve, width / 2) }
+}
+
+// How far along a segment, from 0 to 1, its nearest place to the point is.
+fn nearest_along(start: Point, end: Point, point: Point) -> F64 {
+  along = end - start
+  if along.length_squared() == 0 { return 0 }
+  ((point - start).dot(along) / along.length_squared()).clamp(0, 1)
+}
+
+// The sign is exact. So is the distance for a circle, and otherwise it's a close estimate.
+fn Ellipse.depth(self, point: Point) -> F64 {
+  scaled = (point - @center) / @radii
+  reach = scaled.length()
+  if reach == 0 { return min(@radii.x, @radii.y) }
+  reach * (1 - reach) / (scaled / @radii).length()
+}
+
+// A point is inside if a ray from it crosses the outline an odd number of times.
+fn outline_depth(corners: [Point], point: Point) -> F64 {
+  var nearest_squared = F64.infinity(), is_inside = false, start = corners[corners.size - 1]
+  for end in corners {
+    gap = point - start.mix(end, nearest_along(start, end, point))
+    nearest_squared = min(nearest_squared, gap.length_squared())
+    if (start.y > point.y) != (end.y > point.y) {
+      crossing = start.x + (point.y - start.y) / (end.y - start.y) * (end.x - start.x)
+      if crossing > point.x { is_inside = not is_inside }
+    }
+
+    start = end
+  }
+
+  if is_inside { nearest_squared.sqrt() } else { -nearest_squared.sqrt() }
+}
+
+fn stroke_depth(dabs: [Dab], point: Point) -> F64 {
+  var deepest = -F64.infinity()
+  for at in 1..dabs.size {
+    start = dabs[at - 1]
+    end = dabs[at]
+    t = nearest_along(start.center, end.center, point)
+    radius = start.radius + (end.radius - start.radius) * t
+    deepest = max(deepest, radius - (point - start.center.mix(end.center, t)).length())
+  }
+
+  deepest
+}
+
+// The distance from the point to the shape's edge, which is negative outside the shape.
+pub fn Shape.depth(self, point: Point) -> F64 {
+  match @form {
+    :ellipse(oval) => oval.depth(point)
+    :outline(corners) => outline_depth(corners, point)
+    :stroke(dabs) => stroke_depth(dabs, point)
+  }
+}

@@ -1,0 +1,53 @@
+fn point_at(place: (i8, i8)) -> Point { vec2(F64(place.0), F64(place.1)) }
+
+test "a rectangle's depth is the distance to its nearest side" {
+  box = each(rectangle(vec2(0, 0), vec2(10, 6)), rectangle(vec2(10, 0), vec2(0, 6)))
+  expect box.depth(vec2(5, 2)) == 2
+  expect box.depth(vec2(9, 3)) == 1
+  expect box.depth(vec2(13, 10)) == -5
+  expect box.bounds == Bounds { low: vec2(0, 0), high: vec2(10, 6) }
+}
+
+test "a circle's depth is its radius less the distance from its center" (place: (i8, i8)) {
+  point = point_at(place)
+  expect ellipse(vec2(0, 0), vec2(50, 50)).depth(point).is_near(50 - point.length(), 1e-9)
+}
+
+test "an ellipse is wide and tall by its own radii" {
+  oval = ellipse(vec2(0, 0), vec2(40, 10))
+  expect oval.depth(vec2(38, 0)).is_near(2, 1e-9)
+  expect oval.depth(vec2(0, 13)).is_near(-3, 1e-9)
+  expect oval.depth(vec2(0, 0)) == 10
+}
+
+test "the notch of a concave polygon is outside it" {
+  arrow = polygon([vec2(0, 0), vec2(10, 5), vec2(0, 10), vec2(4, 5)])
+  expect arrow.depth(vec2(1, 5)) < 0
+  expect arrow.depth(vec2(6, 5)) > 0
+}
+
+test "a blob passes through its points, and bulges between them" {
+  points: Corners = [vec2(0, 0), vec2(40, 0), vec2(40, 40), vec2(0, 40)]
+  expect points.all(point => blob(points).depth(point) == 0)
+  expect blob(points).depth(vec2(20, -5)).is_near(0, 1e-9)
+}
+
+test "a stroke has its full width in the middle, and tapers" {
+  mark = stroke(10, [vec2(0, 0), vec2(100, 0)])
+  expect mark.depth(vec2(50, 0)).is_near(5, 1e-9)
+  expect mark.depth(vec2(each(0.0, 100.0), 0)).is_near(1, 1e-9)
+}
+
+test "a shape whose points all coincide has no inside" {
+  dot = vec2(3.0, 3.0)
+  expect each(polygon([dot, dot, dot]), blob([dot, dot, dot])).depth(vec2(6, 7)).is_near(-5, 1e-9)
+}
+
+test "nothing outside a shape's bounds is inside it" (places: [(i8, i8); 4], place: (i8, i8)) {
+  points: Corners = places.map(point_at)
+  point = point_at(place) + vec2(0.5, 0.5)
+  for shape in [polygon(points), blob(points), stroke(9, points), ellipse(points[0], vec2(30, 4))] {
+    expect shape.depth(point).is_finite()
+    if point.max(shape.bounds.low).min(shape.bounds.high) != point { expect shape.depth(point) < 0 }
+  }
+}
