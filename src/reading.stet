@@ -1,0 +1,118 @@
+// Reads a sheet from its text, which has one entry on each line.
+import vectors { vec2 }
+import ./pigment
+import ./shapes { Shape }
+import ./sheet { Paint, Paper, Sheet, Wash, max_side }
+import ./words { Problem, Words, unexpected }
+
+pub data Mistake { line: Int, message: Text }
+
+table Entry | form: Str {
+  paper     | "paper WIDTH HEIGHT COLOR"
+  paint     | "paint NAME over-white COLOR over-black COLOR"
+  wash      | "wash PAINT STRENGTH SHAPE"
+  reserve   | "reserve SHAPE"
+}
+
+type ShapeKind = rectangle | circle | ellipse | polygon | blob | stroke
+
+fn one_of(names: [Str]) -> Text {
+  "{names[..names.size - 1].join(", ")} or {names[names.size - 1]}"
+}
+
+fn read_shape(edit line: Words) -> Shape {
+  wanted = one_of(ShapeKind.all.map(kind => kind.name))
+  word = line.next(wanted)
+  match ShapeKind.from_name(word) else fail unexpected(word, wanted) {
+    :rectangle => shapes.rectangle(line.point(), line.point())
+    :circle => {
+      center = line.point()
+      radius = line.length("a radius")
+      shapes.ellipse(center, vec2(radius, radius))
+    }
+    :ellipse => shapes.ellipse(line.point(), vec2(line.length("a radius"), line.length("a radius")))
+    :polygon => shapes.polygon(line.points(at_least: 3))
+    :blob => shapes.blob(line.points(at_least: 3))
+    :stroke => shapes.stroke(line.length("a width"), line.points(at_least: 2))
+  }
+}
+
+fn read_paper(edit line: Words) -> Paper {
+  width = line.number("a width", 1, max_side)
+  height = line.number("a height", 1, max_side)
+  Paper { width, height, color: line.color() }
+}
+
+fn read_paint(edit line: Words, earlier: [Paint]) -> Paint {
+  name = line.name()
+  if earlier.any(paint => paint.name == name) {
+    fail Problem { message: "there's already a paint named '{name}'" }
+  }
+
+  line.keyword("over-white")
+  over_white = line.color()
+  line.keyword("over-black")
+  over_black = line.color()
+  if not pigment.is_possible(over_white, over_black) {
+    fail Problem {
+      message: "a paint can't show more red, green or blue over black than over white",
+    }
+  }
+
+  Paint { name, over_white, over_black }
+}
+
+fn read_wash(edit line: Words, paints: [Paint]) -> Wash {
+  name = line.name()
+  paint = paints.first_where(each_paint => each_paint.name == name)
+    else fail Problem { message: "no paint named '{name}' is listed above" }
+  strength = line.number("a strength", 0, 100)
+  Wash { paint, strength, shape: read_shape(edit line) }
+}
+
+// The paper comes first, so there's no sheet until it has been read.
+fn read_entry(entry: Entry, edit line: Words, edit so_far: Sheet?) {
+  edit sheet = so_far else {
+    if entry is not :paper {
+      fail Problem { message: "a sheet has to begin with its paper" }
+    }
+
+    so_far = Sheet { paper: read_paper(edit line) }
+    return
+  }
+
+  match entry {
+    :paper => fail Problem { message: "a sheet has only one paper" }
+    :paint => sheet.paints.push(read_paint(edit line, sheet.paints))
+    :wash => sheet.washes.push(read_wash(edit line, sheet.paints))
+    :reserve => sheet.reserves.push(read_shape(edit line))
+  }
+}
+
+fn read_line(text: Str, edit so_far: Sheet?) {
+  var line = Words(text)
+  if line.is_done() { return }
+
+  wanted = one_of(Entry.all.map(kind => kind.name))
+  word = line.next(wanted)
+  entry = Entry.from_name(word) else fail unexpected(word, wanted)
+  {
+    read_entry(entry, edit line, edit so_far)
+    line.finish()
+  } catch problem {
+    fail Problem { message: "{problem.message} ({entry.form})" }
+  }
+}
+
+pub fn read_sheet(text: Str) -> Sheet {
+  var so_far: Sheet? = none
+
+  // Some editors put a byte-order mark at the start of a file.
+  for index, line in text.trim_prefix("\u{feff}").lines() {
+    read_line(line, edit so_far) catch problem {
+      fail Mistake { line: index + 1, message: problem.message }
+    }
+  }
+
+  so_far else fail Mistake { line: 1, message: "the sheet is empty ({Entry.paper.form})" }
+}

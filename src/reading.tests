@@ -1,0 +1,71 @@
+import colors
+
+const start = "paper 30 20 #fdf8ee\npaint lapis over-white #2846aa over-black #080e32\n"
+
+// The message for a mistake on the third line, without the reminder of the line's form.
+fn complaint(line: Str) -> Text {
+  _ = read_sheet(start + line) catch mistake {
+    expect mistake.line == 3
+    return mistake.message.cut_text(" (").0
+  }
+
+  "accepted"
+}
+
+test "a sheet's entries are read in order" {
+  sheet = read_sheet(start + "wash lapis 60 circle 5,-6 7\nwash lapis 0 rectangle 0,0 9,9")
+  expect sheet.paper == Paper { width: 30, height: 20, color: colors.rgb(0xfd, 0xf8, 0xee) }
+  expect sheet.paints == [
+    Paint { name: "lapis", over_white: colors.rgb(40, 70, 170), over_black: colors.rgb(8, 14, 50) },
+  ]
+  expect sheet.washes.map(wash => wash.strength) == [60, 0]
+  expect sheet.washes[0].shape.depth(vec2(5, -6)) == 7
+}
+
+test "each shape is read" {
+  (text, depth) = each(
+    ("rectangle 0,0 20,30", 10.0),
+    ("circle 10,13 4", 1.0),
+    ("ellipse 10,4 2 9", 3.0),
+    ("polygon 0,8 90,8 0,90", 2.0),
+    ("blob 10,10 50,10 30,40", 0.0),
+    ("stroke 6 0,10 20,10", 3.0),
+  )
+  expect read_sheet(start + "reserve " + text).reserves[0].depth(vec2(10, 10)).is_near(depth, 1e-9)
+}
+
+test "comments, blank lines and other editors' habits are allowed" {
+  expect read_sheet("\u{feff}// A study\r\n\r\n\tpaper  4 5\twhite // cold press\r\n").paper.height
+    == 5
+}
+
+test "a mistake says what was expected, and what the line should look like" {
+  expect read_sheet(start + "\nreserve circle 1,1") fails Mistake {
+    line: 4,
+    message: "expected a radius from 1 to 1000000, but the line ends (reserve SHAPE)",
+  }
+}
+
+test "each kind of mistake is refused" {
+  expect complaint("splash").starts_with("expected paper, paint, wash")
+  expect complaint("paper 1 1 white") == "a sheet has only one paper"
+  expect complaint("wash ochre 5 circle 1,1 1") == "no paint named 'ochre' is listed above"
+  expect complaint("wash lapis 101") == "expected a strength from 0 to 100, but found '101'"
+  expect complaint("wash lapis 5 star")
+    == "expected rectangle, circle, ellipse, polygon, blob or stroke, but found 'star'"
+  expect complaint("reserve circle 1,1 1 1") == "expected the end of the line, but found '1'"
+  expect complaint("reserve blob 1,1 2,2") == "expected a point such as 120,80, but the line ends"
+  expect complaint("reserve circle {each("1", "1,", "1.5,2", "1,1000001")} 1")
+    .starts_with("expected a point")
+  expect complaint("paint lapis") == "there's already a paint named 'lapis'"
+  expect complaint("paint a\u{1b}b").starts_with("expected a printable name")
+  expect complaint("paint x over-black #000") == "expected 'over-white', but found 'over-black'"
+  expect complaint("paint x over-white #ffffff80").starts_with("expected a solid color")
+  expect complaint("paint x over-white #808080 over-black #008100")
+    == "a paint can't show more red, green or blue over black than over white"
+}
+
+test "a sheet needs a paper of a size that can be painted" {
+  text = each("", "// nothing", "reserve circle 1,1 1", "paper 0 5 white", "paper 5 6001 white")
+  expect read_sheet(text) fails Mistake { line: 1, .. }
+}

@@ -1,0 +1,28 @@
+// What the painter writes down: her paper, her paints, and what she wants to try with them.
+import colors { Color }
+import ./pigment
+import ./shapes { Shape }
+
+// The largest side covers A3 at 300 dots an inch. The whole painting is held in memory.
+pub const max_side = 6000
+
+pub type Side = Int where 1 <= it <= max_side
+
+// As a strength, 100 is the paint as it was recorded and 0 is clear water.
+pub type Percent = Int where 0 <= it <= 100
+
+pub data Paper { width: Side, height: Side, color: Color }
+
+pub data Paint { name: Text, over_white: Color, over_black: Color }
+  where pigment.is_possible(over_white, over_black)
+
+pub data Wash { paint: Paint, strength: Percent, shape: Shape }
+
+pub data Sheet {
+  paper: Paper,
+  paints: List<Paint> = [],
+  washes: List<Wash> = [],  // From the first one laid to the last.
+  reserves: List<Shape> = [],
+}
+
+pub fn Paint.pigment(self) -> pigment.Pigment { pigment.Pigment(@over_white, @over_black) }
