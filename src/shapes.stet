@@ -22,14 +22,22 @@ pub type Shape { form: Form, pub readonly bounds: Bounds }
 // A curve is drawn as this many straight pieces between each two of its points.
 const pieces_per_span = 8
 
-fn bounds_around(points: [Point], margin: F64) -> Bounds {
+pub fn Bounds.widened(self, margin: F64) -> Bounds {
+  Bounds { low: @low - vec2(margin, margin), high: @high + vec2(margin, margin) }
+}
+
+pub fn Bounds.contains(self, point: Point) -> Bool {
+  @low.x <= point.x <= @high.x and @low.y <= point.y <= @high.y
+}
+
+fn bounds_around(points: [Point]) -> Bounds {
   var low = points[0], high = points[0]
   for point in points {
     low = low.min(point)
     high = high.max(point)
   }
 
-  Bounds { low: low - vec2(margin, margin), high: high + vec2(margin, margin) }
+  Bounds { low, high }
 }
 
 // Adds the Catmull-Rom curve that runs from `start` up to `end`, leaving out `end` itself.
@@ -51,7 +59,7 @@ pub fn ellipse(center: Point, radii: Point) -> Shape {
 }
 
 pub fn polygon(corners: Corners) -> Shape {
-  Shape { form: :outline(corners), bounds: bounds_around(corners, 0) }
+  Shape { form: :outline(corners), bounds: bounds_around(corners) }
 }
 
 pub fn rectangle(corner: Point, opposite: Point) -> Shape {
@@ -85,7 +93,7 @@ pub fn stroke(width: F64, points: Waypoints) -> Shape {
     Dab { center: curve[at], radius: width / 2 * pressure }
   })
 
-  Shape { form: :stroke(dabs), bounds: bounds_around(curve, width / 2) }
+  Shape { form: :stroke(dabs), bounds: bounds_around(curve).widened(width / 2) }
 }
 
 // How far along a segment, from 0 to 1, its nearest place to the point is.
@@ -141,3 +149,5 @@ pub fn Shape.depth(self, point: Point) -> F64 {
     :stroke(dabs) => stroke_depth(dabs, point)
   }
 }
+
+pub fn Shape.covers(self, point: Point) -> Bool { @bounds.contains(point) and @depth(point) >= 0 }

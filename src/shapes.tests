@@ -48,6 +48,6 @@ test "nothing outside a shape's bounds is inside it" (places: [(i8, i8); 4], pla
   point = point_at(place) + vec2(0.5, 0.5)
   for shape in [polygon(points), blob(points), stroke(9, points), ellipse(points[0], vec2(30, 4))] {
     expect shape.depth(point).is_finite()
-    if point.max(shape.bounds.low).min(shape.bounds.high) != point { expect shape.depth(point) < 0 }
+    expect shape.covers(point) == (shape.depth(point) >= 0)
   }
 }

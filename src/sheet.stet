@@ -1,7 +1,8 @@
 // What the painter writes down: her paper, her paints, and what she wants to try with them.
 import colors { Color }
+import vectors { vec2 }
 import ./pigment
-import ./shapes { Shape }
+import ./shapes { Point, Shape }
 
 // The largest side covers A3 at 300 dots an inch. The whole painting is held in memory.
 pub const max_side = 6000
@@ -26,3 +27,15 @@ pub data Sheet {
 }
 
 pub fn Paint.pigment(self) -> pigment.Pigment { pigment.Pigment(@over_white, @over_black) }
+
+// Pixels are numbered row by row, from the top left.
+pub fn Paper.pixel_count(self) -> Int { @width * @height }
+
+pub fn Paper.center_of(self, pixel: Int) -> Point {
+  vec2(F64(pixel % @width) + 0.5, F64(pixel / @width) + 0.5)
+}
+
+pub fn Sheet.is_reserved(self, pixel: Int) -> Bool {
+  center = @paper.center_of(pixel)
+  @reserves.any(reserve => reserve.covers(center))
+}

@@ -1,0 +1,61 @@
+import ./reading
+
+const paints = """
+  paint lapis over-white #2846aa over-black #080e32
+  paint chalk over-white #ffffff over-black #e0e0e0
+  """
+
+const cream = colors.rgb(0xfd, 0xf8, 0xee)
+
+fn painted(paper: Str, entries: Str) -> Painting {
+  paint(reading.read_sheet("paper {paper}\n{paints}\n{entries}"))
+}
+
+fn Painting.at(self, x: Int, y: Int) -> Color { @pixels[y * @paper.width + x] }
+
+test "a wash at full strength looks as its paint was recorded" {
+  wash = "wash lapis 100 rectangle -99,-99 99,99"
+  expect painted("9 7 white", wash).pixels.all(color => color == colors.rgb(0x28, 0x46, 0xaa))
+  expect painted("9 7 black", wash).pixels.all(color => color == colors.rgb(0x08, 0x0e, 0x32))
+}
+
+test "a wash colors its own shape, and the rest stays paper" {
+  picture = painted("60 40 #fdf8ee", "wash lapis 50 circle 45,12 8")
+  expect picture.at(45, 12).red() < 150
+  expect [(12, 12), (45, 30), (0, 0), (59, 39)].all(((x, y)) => picture.at(x, y) == cream)
+}
+
+test "clear water, and a wash that misses the paper, change nothing" {
+  wash = each("0 circle 5,5 9", "80 circle -50,5 9", "80 circle 5,900 9", "80 circle 900,-900 9")
+  expect painted("9 9 #fdf8ee", "wash lapis {wash}").pixels.all(color => color == cream)
+}
+
+test "a later wash lies on top of an earlier one" {
+  lapis = "wash lapis 100 rectangle -99,-99 99,99\n"
+  chalk = "wash chalk 100 rectangle -99,-99 99,99\n"
+  expect painted("1 1 white", lapis + chalk).at(0, 0).red() >= 0xe0
+  expect painted("1 1 white", chalk + lapis).at(0, 0) == colors.rgb(0x28, 0x46, 0xaa)
+}
+
+test "exactly the reserved pixels stay paper, wherever the reserve is listed" (
+  corner: (i8, i8),
+  opposite: (i8, i8),
+  is_first: Bool,
+) {
+  (x1, y1, x2, y2) = (corner.0 / 4, corner.1 / 4, opposite.0 / 4, opposite.1 / 4)
+  reserve = "reserve rectangle {x1},{y1} {x2},{y2}\n"
+  washes = "wash lapis 100 rectangle -99,-99 99,99\nwash chalk 30 circle 9,9 12\n"
+  picture = painted("24 16 #fdf8ee", if is_first { reserve + washes } else { washes + reserve })
+  for y in 0..16 {
+    for x in 0..24 {
+      is_reserved = min(x1, x2) <= x < max(x1, x2) and min(y1, y2) <= y < max(y1, y2)
+      expect (picture.at(x, y) == cream) == is_reserved
+    }
+  }
+}
+
+test "a PPM has its size, and then each pixel's red, green and blue" {
+  pixels: List<Color> = [colors.rgb(1, 2, 3), colors.rgb(4, 5, 6)]
+  expect Painting { ..painted("2 1 white", ""), pixels }.ppm()
+    == concat(["P6\n2 1\n255\n", "\u{1}\u{2}\u{3}\u{4}\u{5}\u{6}"])
+}
