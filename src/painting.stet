@@ -3,6 +3,7 @@ import colors { Color }
 import parallel
 import ./pigment { Reflectance }
 import ./pouring { Cell, full_strength_grains }
+import ./settling
 import ./sheet { Paint, Paper, Sheet }
 import ./surface { Surface }
 
@@ -19,10 +20,11 @@ fn glaze(edit canvas: List<Reflectance?>, paper: Paper, paint: Paint, cells: [Ce
 
   bare = pigment.reflectance_of(paper.color)
   fitted = paint.pigment()
-  most = cells.map(cell => Int(cell.grains)).max() else return
+  settled = settling.settle(cells)
+  most = settled.max() else return
   layers = List.filled_by(most + 1, grains => fitted.layer(F64(grains) / F64(full_strength_grains)))
-  for cell in cells {
-    canvas[cell.pixel] = layers[cell.grains].over(canvas[cell.pixel] else bare)
+  for at, cell in cells {
+    canvas[cell.pixel] = layers[settled[at]].over(canvas[cell.pixel] else bare)
   }
 }
 

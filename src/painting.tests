@@ -13,10 +13,46 @@ fn painted(paper: Str, entries: Str) -> Painting {
 
 fn Painting.at(self, x: Int, y: Int) -> Color { @pixels[y * @paper.width + x] }
 
+fn Painting.average(self) -> Color {
+  (red, green, blue) = (
+    @pixels.sum(color => Int(color.red())),
+    @pixels.sum(color => Int(color.green())),
+    @pixels.sum(color => Int(color.blue())),
+  )
+  half = @pixels.size / 2
+  colors.rgb(
+    u8((red + half) / @pixels.size),
+    u8((green + half) / @pixels.size),
+    u8((blue + half) / @pixels.size),
+  )
+}
+
 test "a wash at full strength looks as its paint was recorded" {
   wash = "wash lapis 100 rectangle -99,-99 99,99"
-  expect painted("9 7 white", wash).pixels.all(color => color == colors.rgb(0x28, 0x46, 0xaa))
-  expect painted("9 7 black", wash).pixels.all(color => color == colors.rgb(0x08, 0x0e, 0x32))
+  expect painted("9 7 white", wash).average() == colors.rgb(0x28, 0x46, 0xaa)
+  expect painted("9 7 black", wash).average() == colors.rgb(0x08, 0x0e, 0x32)
+}
+
+// How much darker a wash's red is in the paper's hollows than on its bumps.
+fn speckle(granulation: Int) -> Int {
+  sheet = reading.read_sheet("""
+    paper 60 60 white
+    paint lapis over-white #2846aa over-black #080e32 granulation {granulation}
+    wash lapis 30 rectangle -99,-99 199,199
+    """)
+  var hollows = List<Int>(), bumps = List<Int>()
+  pixels = paint(sheet).pixels
+  for at, spot in Surface(sheet).spots {
+    if spot.hollow > 0.5 { hollows.push(pixels[at].red()) }
+    if spot.hollow < -0.5 { bumps.push(pixels[at].red()) }
+  }
+
+  bumps.sum() / bumps.size - hollows.sum() / hollows.size
+}
+
+test "heavy grains sink into the hollows, and fine ones hardly do" {
+  expect speckle(100) > 40
+  expect speckle(0) < 10
 }
 
 test "a wash colors its own shape, and the rest stays paper" {

@@ -1,20 +1,32 @@
 // Works out which pixels a wash wets, and how much pigment the brush leaves on each.
 import parallel
 import ./sheet { Wash }
-import ./surface { Surface }
+import ./surface { Spot, Surface }
 
 // Pigment is counted in whole grains. This many on one pixel is the paint as it was recorded.
 pub const full_strength_grains = 1000
 
-pub type Grains = u16 where it <= full_strength_grains
+pub type Grains = u16 where 1 <= it <= full_strength_grains
+
+// How strongly a pixel draws the wash's pigment to itself while it dries.
+pub type Pull = u16 where 1 <= it <= max_pull
+
+pub const even_pull = 1000
+const max_pull = 10 * even_pull
 
 // A pixel that a wash has wetted.
-pub data Cell { pixel: u32, grains: Grains }
+pub data Cell { pixel: u32, grains: Grains, pull: Pull }
 
 pub spec fn avoids_reserves(cells: [Cell], surface: Surface) -> Bool {
   every cell in cells {
     cell.pixel < surface.spots.size and not surface.spots[cell.pixel].is_reserved
   }
+}
+
+// Even the finest paint shows a little of the paper's texture.
+fn hollow_pull(wash: Wash, spot: Spot) -> F64 {
+  heaviness = 0.06 + 0.54 * F64(wash.paint.granulation) / 100
+  1 + heaviness * F64(spot.hollow)
 }
 
 // Returns none if the pixel gets no pigment.
@@ -30,7 +42,10 @@ fn cell_at(pixel: Int, wash: Wash, surface: Surface) -> Cell? {
   grains = (amount * F64(full_strength_grains)).round().to_int(0, full_strength_grains)
     else panic("coverage and strength are at most 1")
   if grains == 0 { return none }
-  Cell { pixel: u32(pixel), grains: u16(grains) }
+
+  pull = (hollow_pull(wash, spot) * F64(even_pull)).round().to_int(1, max_pull)
+    else panic("a pull is within a few times the even one")
+  Cell { pixel: u32(pixel), grains: u16(grains), pull: u16(pull) }
 }
 
 pub fn pour(wash: Wash, surface: Surface) -> List<Cell> {

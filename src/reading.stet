@@ -2,14 +2,14 @@
 import vectors { vec2 }
 import ./pigment
 import ./shapes { Shape }
-import ./sheet { Paint, Paper, Sheet, Wash, max_side }
+import ./sheet { Paint, Paper, Sheet, Wash, default_tooth, max_side }
 import ./words { Problem, Words, unexpected }
 
 pub data Mistake { line: Int, message: Text }
 
 table Entry | form: Str {
-  paper     | "paper WIDTH HEIGHT COLOR"
-  paint     | "paint NAME over-white COLOR over-black COLOR"
+  paper     | "paper WIDTH HEIGHT COLOR [tooth SIZE]"
+  paint     | "paint NAME over-white COLOR over-black COLOR [granulation PERCENT]"
   wash      | "wash PAINT STRENGTH SHAPE"
   reserve   | "reserve SHAPE"
 }
@@ -40,7 +40,8 @@ fn read_shape(edit line: Words) -> Shape {
 fn read_paper(edit line: Words) -> Paper {
   width = line.number("a width", 1, max_side)
   height = line.number("a height", 1, max_side)
-  Paper { width, height, color: line.color() }
+  color = line.color()
+  Paper { width, height, color, tooth: line.option("tooth", 1, max_side) else default_tooth }
 }
 
 fn read_paint(edit line: Words, earlier: [Paint]) -> Paint {
@@ -59,7 +60,7 @@ fn read_paint(edit line: Words, earlier: [Paint]) -> Paint {
     }
   }
 
-  Paint { name, over_white, over_black }
+  Paint { name, over_white, over_black, granulation: line.option("granulation", 0, 100) else 0 }
 }
 
 fn read_wash(edit line: Words, paints: [Paint]) -> Wash {

@@ -69,3 +69,11 @@ test "a sheet needs a paper of a size that can be painted" {
   text = each("", "// nothing", "reserve circle 1,1 1", "paper 0 5 white", "paper 5 6001 white")
   expect read_sheet(text) fails Mistake { line: 1, .. }
 }
+
+test "a paper's tooth and a paint's granulation are read" {
+  sheet =
+    read_sheet("paper 9 9 white tooth 7\npaint x over-white red over-black black granulation 85")
+  expect sheet.paper.tooth == 7 and sheet.paints[0].granulation == 85
+  expect complaint("paint x over-white red over-black black granulation 101")
+    == "expected a number from 0 to 100, but found '101'"
+}

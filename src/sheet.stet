@@ -12,10 +12,19 @@ pub type Side = Int where 1 <= it <= max_side
 // As a strength, 100 is the paint as it was recorded and 0 is clear water.
 pub type Percent = Int where 0 <= it <= 100
 
-pub data Paper { width: Side, height: Side, color: Color }
+// The distance between the paper's bumps, in pixels.
+pub type Tooth = Int where 1 <= it <= max_side
 
-pub data Paint { name: Text, over_white: Color, over_black: Color }
-  where pigment.is_possible(over_white, over_black)
+pub const default_tooth = 4
+
+pub data Paper { width: Side, height: Side, color: Color, tooth: Tooth = default_tooth }
+
+pub data Paint {
+  name: Text,
+  over_white: Color,
+  over_black: Color,
+  granulation: Percent = 0,  // How strongly its grains sink into the paper's hollows.
+} where pigment.is_possible(over_white, over_black)
 
 pub data Wash { paint: Paint, strength: Percent, shape: Shape }
 

@@ -1,5 +1,7 @@
 // What a wash meets at each pixel of the paper.
 import parallel
+import shading
+import vectors { vec2 }
 import ./sheet { Paper, Sheet }
 import ./shapes { Point, Shape }
 
@@ -8,10 +10,26 @@ pub const edge_reach = 2.0
 
 pub data Spot {
   is_reserved: Bool,
+  hollow: F32,     // From -1 on top of a bump to 1 at the bottom of a hollow.
   clearance: F32,  // The distance to the nearest reserve, up to `edge_reach`.
 }
 
 pub data Surface { paper: Paper, spots: List<Spot> } where spots.size == paper.pixel_count()
+
+// Smooth noise from -1 to 1, with bumps about `size` apart. Each `pattern` gives different noise.
+pub fn noise(point: Point, size: F64, pattern: Int) -> F64 {
+  // Turning each pattern by its own angle hides the square grid that the noise is built on.
+  angle = F64(pattern) + 0.5
+  turned = (point / size).rotate(vec2(angle.cos(), angle.sin()))
+  F64(shading.noise((turned + vec2(angle * 17, 0)).to_f32())) * 2 - 1
+}
+
+fn hollow_at(point: Point, paper: Paper) -> F64 {
+  tooth = F64(paper.tooth)
+  bumps =
+    noise(point, tooth, 0) + 0.7 * noise(point, tooth / 2, 1) + 0.35 * noise(point, tooth * 2.3, 2)
+  bumps.tanh()
+}
 
 fn clearance_at(point: Point, reserves: [Shape]) -> F64 {
   var clearance = edge_reach
@@ -28,6 +46,7 @@ fn spot_at(pixel: Int, sheet: Sheet) -> Spot {
   center = sheet.paper.center_of(pixel)
   Spot {
     is_reserved: sheet.is_reserved(pixel),
+    hollow: F32(hollow_at(center, sheet.paper)),
     clearance: F32(clearance_at(center, sheet.reserves)),
   }
 }

@@ -57,6 +57,11 @@ pub fn Words.number(edit self, what: Str, low: Int, high: Int) -> Int {
   fail unexpected(word, wanted)
 }
 
+// Reads a keyword and its number, if the keyword comes next.
+pub fn Words.option(edit self, keyword: Str, low: Int, high: Int) -> Int? {
+  if @accept(keyword) { @number("a number", low, high) } else { none }
+}
+
 pub fn Words.length(edit self, what: Str) -> F64 { F64(@number(what, 1, max_length)) }
 
 pub fn Words.color(edit self) -> Color {
