@@ -38,13 +38,13 @@ pub fn paint(sheet: Sheet) -> Painting {
 
   surface = Surface(sheet)
   var canvas = List<Reflectance?>.filled(sheet.paper.pixel_count(), none)
-  for wash in sheet.washes {
+  for order, wash in sheet.washes {
     invariant canvas.size == surface.spots.size
     invariant every pixel, spot in surface.spots {
       if spot.is_reserved { canvas[pixel] is none }
     }
 
-    glaze(edit canvas, sheet.paper, wash.paint, pouring.pour(wash, surface))
+    glaze(edit canvas, sheet.paper, wash.paint, pouring.pour(wash, surface, pattern: order))
   }
 
   pixels = parallel.map(canvas, light => light.map(pigment.color_of) else sheet.paper.color)

@@ -95,3 +95,23 @@ test "a PPM has its size, and then each pixel's red, green and blue" {
   expect Painting { ..painted("2 1 white", ""), pixels }.ppm()
     == concat(["P6\n2 1\n255\n", "\u{1}\u{2}\u{3}\u{4}\u{5}\u{6}"])
 }
+
+// The average red of each row, from the top.
+fn Painting.row_reds(self) -> List<Int> {
+  @pixels.chunks(@paper.width).map(row => row.sum(color => Int(color.red())) / row.size)
+}
+
+test "a wash dries darker along its edge, and around a reserve" {
+  entries = each(
+    "wash lapis 30 rectangle -99,20 999,999",
+    "wash lapis 30 rectangle -99,-99 999,999\nreserve rectangle -99,-99 999,20",
+  )
+  reds = painted("300 80 white", entries).row_reds()
+  expect reds[15] == 255
+  expect reds[21] < reds[70] - 15
+}
+
+test "a wash that runs off the paper has no dark edge there" {
+  reds = painted("300 20 white", "wash lapis 30 rectangle -99,-99 999,999").row_reds()
+  expect (reds[0] - reds[10]).abs() <= 2
+}

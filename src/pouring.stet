@@ -1,7 +1,10 @@
-// Works out which pixels a wash wets, and how much pigment the brush leaves on each.
+// Works out which pixels a wash wets, how much pigment the brush leaves on each, and how strongly
+// each draws pigment while the wash dries.
 import parallel
-import ./sheet { Wash }
-import ./surface { Spot, Surface }
+import vectors { vec2 }
+import ./shapes { Point }
+import ./sheet { Percent, Wash }
+import ./surface { Spot, Surface, edge_reach, noise }
 
 // Pigment is counted in whole grains. This many on one pixel is the paint as it was recorded.
 pub const full_strength_grains = 1000
@@ -23,56 +26,92 @@ pub spec fn avoids_reserves(cells: [Cell], surface: Surface) -> Bool {
   }
 }
 
+// A hand-painted edge wanders from its shape by up to this many pixels each way, and is frayed by
+// the paper's bumps by up to this many more.
+const wander = 2.0
+const fray = 0.7
+
+// One wash on its way onto the paper. Its `pattern` makes it wander and pool unlike the others.
+data Brush { wash: read Wash, surface: read Surface, pattern: Int }
+
+fn Brush.noise(self, point: Point, size: F64, purpose: Int) -> F64 {
+  noise(point, size, 3 * (@pattern + 1) + purpose)
+}
+
+// The distance to the edge of the wet area, which is negative outside it.
+fn Brush.wet_depth(self, point: Point, spot: Spot) -> F64 {
+  wandered = point + vec2(@noise(point, 23, 0), @noise(point, 23, 1)) * wander
+  min(@wash.shape.depth(wandered) + fray * F64(spot.hollow), F64(spot.clearance))
+}
+
 // Even the finest paint shows a little of the paper's texture.
-fn hollow_pull(wash: Wash, spot: Spot) -> F64 {
-  heaviness = 0.06 + 0.54 * F64(wash.paint.granulation) / 100
+fn hollow_pull(granulation: Percent, spot: Spot) -> F64 {
+  heaviness = 0.06 + 0.44 * F64(granulation) / 100
   1 + heaviness * F64(spot.hollow)
 }
 
-// Returns none if the pixel gets no pigment.
-fn cell_at(pixel: Int, wash: Wash, surface: Surface) -> Cell? {
-  claim if result is some(cell) { avoids_reserves([cell], surface) }
+// Water dries fastest at the edge, and the flow that replaces it carries pigment there. The paler
+// band behind the rim gives up what the rim gains, so the middle of the wash keeps its strength.
+fn edge_pull(depth: F64) -> F64 {
+  rim_width = 2.0
+  inside = depth.clamp(0, edge_reach)
+  rim = (-inside / rim_width).exp()
+  band = 3 * rim_width / edge_reach * (1 - inside / edge_reach).powi(2)
+  1 + 1.8 * (rim - band)
+}
 
-  spot = surface.spots[pixel]
+// Damp paper buckles, and the wash pools in its broad dips.
+fn Brush.pooling_pull(self, point: Point) -> F64 {
+  1 + 0.14 * @noise(point, 110, 2) + 0.06 * @noise(point, 31, 2)
+}
+
+// Returns none if the pixel gets no pigment.
+fn Brush.cell_at(self, pixel: Int) -> Cell? {
+  claim if result is some(cell) { avoids_reserves([cell], @surface) }
+
+  spot = @surface.spots[pixel]
   if spot.is_reserved { return none }
 
-  depth = wash.shape.depth(surface.paper.center_of(pixel))
-  coverage = (min(depth, F64(spot.clearance)) + 0.5).clamp(0, 1)
-  amount = coverage * F64(wash.strength) / 100
+  point = @surface.paper.center_of(pixel)
+  depth = @wet_depth(point, spot)
+  amount = (depth + 0.5).clamp(0, 1) * F64(@wash.strength) / 100
   grains = (amount * F64(full_strength_grains)).round().to_int(0, full_strength_grains)
     else panic("coverage and strength are at most 1")
   if grains == 0 { return none }
 
-  pull = (hollow_pull(wash, spot) * F64(even_pull)).round().to_int(1, max_pull)
+  factor = hollow_pull(@wash.paint.granulation, spot) * edge_pull(depth) * @pooling_pull(point)
+  pull = (factor * F64(even_pull)).round().to_int(1, max_pull)
     else panic("a pull is within a few times the even one")
   Cell { pixel: u32(pixel), grains: u16(grains), pull: u16(pull) }
 }
 
-pub fn pour(wash: Wash, surface: Surface) -> List<Cell> {
+fn Brush.pour_row(self, start: Int, length: Int) -> List<Cell> {
+  claim avoids_reserves(result, @surface)
+
+  var cells = List<Cell>()
+  for pixel in start..start + length {
+    if @cell_at(pixel) is some(cell) { cells.push(cell) }
+  }
+
+  cells
+}
+
+pub fn pour(wash: Wash, surface: Surface, pattern: Int) -> List<Cell> {
   claim avoids_reserves(result, surface)
 
+  brush = Brush { wash, surface, pattern }
   paper = surface.paper
-  bounds = wash.shape.bounds.widened(1)
+  bounds = wash.shape.bounds.widened(wander + fray + 1)
   left = bounds.low.x.to_int_clamped(0, paper.width)
   right = bounds.high.x.ceil().to_int_clamped(left, paper.width)
   top = bounds.low.y.to_int_clamped(0, paper.height)
   bottom = bounds.high.y.ceil().to_int_clamped(top, paper.height)
-  rows = parallel.filled_by(bottom - top, row => {
-    pour_row((top + row) * paper.width + left, right - left, wash, surface)
-  })
+  rows = parallel.filled_by(
+    bottom - top,
+    row => brush.pour_row((top + row) * paper.width + left, right - left),
+  )
 
   var cells = List<Cell>()
   for row in rows { cells.extend(row) }
-  cells
-}
-
-fn pour_row(start: Int, length: Int, wash: Wash, surface: Surface) -> List<Cell> {
-  claim avoids_reserves(result, surface)
-
-  var cells = List<Cell>()
-  for pixel in start..start + length {
-    if cell_at(pixel, wash, surface) is some(cell) { cells.push(cell) }
-  }
-
   cells
 }

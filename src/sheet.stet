@@ -15,7 +15,7 @@ pub type Percent = Int where 0 <= it <= 100
 // The distance between the paper's bumps, in pixels.
 pub type Tooth = Int where 1 <= it <= max_side
 
-pub const default_tooth = 4
+pub const default_tooth = 3
 
 pub data Paper { width: Side, height: Side, color: Color, tooth: Tooth = default_tooth }
 

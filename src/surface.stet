@@ -6,7 +6,7 @@ import ./sheet { Paper, Sheet }
 import ./shapes { Point, Shape }
 
 // Farther than this from an edge, a wash doesn't feel it.
-pub const edge_reach = 2.0
+pub const edge_reach = 24.0
 
 pub data Spot {
   is_reserved: Bool,
