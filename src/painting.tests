@@ -115,3 +115,23 @@ test "a wash that runs off the paper has no dark edge there" {
   reds = painted("300 20 white", "wash lapis 30 rectangle -99,-99 999,999").row_reds()
   expect (reds[0] - reds[10]).abs() <= 2
 }
+
+test "a graded wash goes from its first strength to its second" {
+  reds = painted("200 100 white", "wash lapis 60 to 0 rectangle -99,0 999,100").row_reds()
+  expect reds[10] < reds[35] < reds[60] < reds[85] < reds[99]
+  expect reds[99] > 245
+}
+
+test "a soft wash fades out past its shape, with no rim" {
+  reds = painted("600 100 white", "wash lapis 30 soft 20 rectangle -99,40 999,999").row_reds()
+  expect reds[15] == 255
+  expect reds[30] > reds[35] > reds[40] > reds[45] > reds[50]
+  expect reds[37] < 245
+}
+
+test "a soft wash stops at a reserve" {
+  picture =
+    painted("40 40 #fdf8ee", "wash lapis 90 soft 30 circle 20,20 20\nreserve circle 20,20 5")
+  expect picture.at(20, 20) == cream and picture.at(24, 20) == cream
+  expect picture.at(26, 20) != cream
+}

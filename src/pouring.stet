@@ -38,10 +38,27 @@ fn Brush.noise(self, point: Point, size: F64, purpose: Int) -> F64 {
   noise(point, size, 3 * (@pattern + 1) + purpose)
 }
 
-// The distance to the edge of the wet area, which is negative outside it.
-fn Brush.wet_depth(self, point: Point, spot: Spot) -> F64 {
+// The distance to the edge that the brush really painted, which is negative outside it.
+fn Brush.depth(self, point: Point, spot: Spot) -> F64 {
   wandered = point + vec2(@noise(point, 23, 0), @noise(point, 23, 1)) * wander
-  min(@wash.shape.depth(wandered) + fray * F64(spot.hollow), F64(spot.clearance))
+  @wash.shape.depth(wandered) + fray * F64(spot.hollow)
+}
+
+// How much of a pixel is inside a hard edge, from 0 to 1.
+fn hard_coverage(depth: F64) -> F64 { (depth + 0.5).clamp(0, 1) }
+
+// On wet paper the paint creeps unevenly, and at most `softness` beyond its shape.
+fn Brush.soft_coverage(self, point: Point, depth: F64) -> F64 {
+  softness = F64(@wash.softness)
+  creep = 0.35 * @noise(point, softness * 1.5, 0) + 0.15 * @noise(point, softness / 2, 1)
+  t = (depth / softness + 0.5 + creep).clamp(0, 1)
+  t * t * (3 - 2 * t)
+}
+
+fn Brush.strength_at(self, point: Point) -> F64 {
+  bounds = @wash.shape.bounds
+  down = ((point.y - bounds.low.y) / max(bounds.high.y - bounds.low.y, 1)).clamp(0, 1)
+  F64(@wash.strength) + F64(@wash.bottom_strength - @wash.strength) * down
 }
 
 // Even the finest paint shows a little of the paper's texture.
@@ -73,13 +90,23 @@ fn Brush.cell_at(self, pixel: Int) -> Cell? {
   if spot.is_reserved { return none }
 
   point = @surface.paper.center_of(pixel)
-  depth = @wet_depth(point, spot)
-  amount = (depth + 0.5).clamp(0, 1) * F64(@wash.strength) / 100
+  depth = @depth(point, spot)
+  clearance = F64(spot.clearance)
+
+  // A reserve is dry, so even a soft wash has a hard edge there.
+  (coverage, rim_distance) = if @wash.softness == 0 {
+    (hard_coverage(depth), min(depth, clearance))
+  } else {
+    (@soft_coverage(point, depth), clearance)
+  }
+
+  amount = coverage * hard_coverage(clearance) * @strength_at(point) / 100
   grains = (amount * F64(full_strength_grains)).round().to_int(0, full_strength_grains)
     else panic("coverage and strength are at most 1")
   if grains == 0 { return none }
 
-  factor = hollow_pull(@wash.paint.granulation, spot) * edge_pull(depth) * @pooling_pull(point)
+  factor =
+    hollow_pull(@wash.paint.granulation, spot) * edge_pull(rim_distance) * @pooling_pull(point)
   pull = (factor * F64(even_pull)).round().to_int(1, max_pull)
     else panic("a pull is within a few times the even one")
   Cell { pixel: u32(pixel), grains: u16(grains), pull: u16(pull) }
@@ -101,7 +128,7 @@ pub fn pour(wash: Wash, surface: Surface, pattern: Int) -> List<Cell> {
 
   brush = Brush { wash, surface, pattern }
   paper = surface.paper
-  bounds = wash.shape.bounds.widened(wander + fray + 1)
+  bounds = wash.shape.bounds.widened(F64(wash.softness) + wander + fray + 1)
   left = bounds.low.x.to_int_clamped(0, paper.width)
   right = bounds.high.x.ceil().to_int_clamped(left, paper.width)
   top = bounds.low.y.to_int_clamped(0, paper.height)

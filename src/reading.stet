@@ -3,14 +3,14 @@ import vectors { vec2 }
 import ./pigment
 import ./shapes { Shape }
 import ./sheet { Paint, Paper, Sheet, Wash, default_tooth, max_side }
-import ./words { Problem, Words, unexpected }
+import ./words { Problem, Words, max_length, unexpected }
 
 pub data Mistake { line: Int, message: Text }
 
 table Entry | form: Str {
   paper     | "paper WIDTH HEIGHT COLOR [tooth SIZE]"
   paint     | "paint NAME over-white COLOR over-black COLOR [granulation PERCENT]"
-  wash      | "wash PAINT STRENGTH SHAPE"
+  wash      | "wash PAINT STRENGTH [to STRENGTH] [soft WIDTH] SHAPE"
   reserve   | "reserve SHAPE"
 }
 
@@ -68,7 +68,9 @@ fn read_wash(edit line: Words, paints: [Paint]) -> Wash {
   paint = paints.first_where(each_paint => each_paint.name == name)
     else fail Problem { message: "no paint named '{name}' is listed above" }
   strength = line.number("a strength", 0, 100)
-  Wash { paint, strength, shape: read_shape(edit line) }
+  bottom_strength = line.option("to", 0, 100) else strength
+  softness = line.option("soft", 1, max_length) else 0
+  Wash { paint, strength, bottom_strength, softness, shape: read_shape(edit line) }
 }
 
 // The paper comes first, so there's no sheet until it has been read.

@@ -26,7 +26,13 @@ pub data Paint {
   granulation: Percent = 0,  // How strongly its grains sink into the paper's hollows.
 } where pigment.is_possible(over_white, over_black)
 
-pub data Wash { paint: Paint, strength: Percent, shape: Shape }
+pub data Wash {
+  paint: Paint,
+  strength: Percent,
+  bottom_strength: Percent,  // A graded wash goes from `strength` at its top to this.
+  softness: Size,  // On wet paper the edge fades out over this many pixels, and leaves no rim.
+  shape: Shape,
+}
 
 pub data Sheet {
   paper: Paper,

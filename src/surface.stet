@@ -21,7 +21,7 @@ pub fn noise(point: Point, size: F64, pattern: Int) -> F64 {
   // Turning each pattern by its own angle hides the square grid that the noise is built on.
   angle = F64(pattern) + 0.5
   turned = (point / size).rotate(vec2(angle.cos(), angle.sin()))
-  F64(shading.noise((turned + vec2(angle * 17, 0)).to_f32())) * 2 - 1
+  F64(shading.noise((turned + vec2(F64(pattern % 100) * 17, 0)).to_f32())) * 2 - 1
 }
 
 fn hollow_at(point: Point, paper: Paper) -> F64 {
