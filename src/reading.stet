@@ -2,16 +2,17 @@
 import vectors { vec2 }
 import ./pigment
 import ./shapes { Shape }
-import ./sheet { Paint, Paper, Sheet, Wash, default_tooth, max_side }
+import ./sheet { Paint, Paper, Sheet, Target, Wash, default_tooth, max_side }
 import ./words { Problem, Words, max_length, unexpected }
 
 pub data Mistake { line: Int, message: Text }
 
 table Entry | form: Str {
   paper     | "paper WIDTH HEIGHT COLOR [tooth SIZE]"
-  paint     | "paint NAME over-white COLOR over-black COLOR [granulation PERCENT]"
+  paint     | "paint NAME over-white COLOR over-black COLOR [granulation PERCENT] [unowned]"
   wash      | "wash PAINT STRENGTH [to STRENGTH] [soft WIDTH] SHAPE"
   reserve   | "reserve SHAPE"
+  target    | "target NAME COLOR"
 }
 
 type ShapeKind = rectangle | circle | ellipse | polygon | blob | stroke
@@ -60,7 +61,8 @@ fn read_paint(edit line: Words, earlier: [Paint]) -> Paint {
     }
   }
 
-  Paint { name, over_white, over_black, granulation: line.option("granulation", 0, 100) else 0 }
+  granulation = line.option("granulation", 0, 100) else 0
+  Paint { name, over_white, over_black, granulation, is_owned: not line.accept("unowned") }
 }
 
 fn read_wash(edit line: Words, paints: [Paint]) -> Wash {
@@ -89,6 +91,7 @@ fn read_entry(entry: Entry, edit line: Words, edit so_far: Sheet?) {
     :paint => sheet.paints.push(read_paint(edit line, sheet.paints))
     :wash => sheet.washes.push(read_wash(edit line, sheet.paints))
     :reserve => sheet.reserves.push(read_shape(edit line))
+    :target => sheet.targets.push(Target { name: line.name(), color: line.color() })
   }
 }
 

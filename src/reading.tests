@@ -77,3 +77,11 @@ test "a paper's tooth and a paint's granulation are read" {
   expect complaint("paint x over-white red over-black black granulation 101")
     == "expected a number from 0 to 100, but found '101'"
 }
+
+test "targets and unowned paints are read" {
+  sheet = read_sheet(start + "paint x over-white red over-black black unowned\ntarget dusk #010203")
+  expect sheet.paints.map(paint => paint.is_owned) == [true, false]
+  expect sheet.targets == [Target { name: "dusk", color: colors.rgb(1, 2, 3) }]
+  expect complaint("paint x over-white red over-black black unownd")
+    == "expected the end of the line, but found 'unownd'"
+}

@@ -24,6 +24,7 @@ pub data Paint {
   over_white: Color,
   over_black: Color,
   granulation: Percent = 0,  // How strongly its grains sink into the paper's hollows.
+  is_owned: Bool = true,
 } where pigment.is_possible(over_white, over_black)
 
 pub data Wash {
@@ -34,11 +35,14 @@ pub data Wash {
   shape: Shape,
 }
 
+pub data Target { name: Text, color: Color }
+
 pub data Sheet {
   paper: Paper,
   paints: List<Paint> = [],
   washes: List<Wash> = [],  // From the first one laid to the last.
   reserves: List<Shape> = [],
+  targets: List<Target> = [],
 }
 
 pub fn Paint.pigment(self) -> pigment.Pigment { pigment.Pigment(@over_white, @over_black) }
