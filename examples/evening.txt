@@ -8,6 +8,14 @@ paint weld      over-white #f7cf27 over-black #3a3008
 paint sienna    over-white #a8481c over-black #2a1006 granulation 50
 paint malachite over-white #2f9a78 over-black #124232 granulation 100
 
+// She has only tried this one at a friend's, so no recipe may use it.
+paint cobalt    over-white #1fa8d8 over-black #0b3448 granulation 40 unowned
+
+target dusk      #6b5b8a
+target moss      #7a8f45
+target apricot   #eea86c
+target turquoise #30c0d8
+
 // The moon, a sail and glints on the water are bare paper.
 reserve circle 250,150 30
 reserve polygon 702,432 702,560 640,556

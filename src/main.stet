@@ -4,10 +4,13 @@ import io
 import system
 import ./painting
 import ./reading
+import ./recipes
+import ./report
 
-// Previews a sheet's washes, and saves them in a folder as painting.ppm.
+// Previews a sheet's washes, and saves them in a folder as painting.ppm. Prints the closest
+// two-wash recipes for its target colors.
 data Options {
-  sheet: cli.File,   // the text file that lists the paper, paints and washes
+  sheet: cli.File,   // the text file that lists the paper, paints, washes and targets
   folder: cli.File,  // where to save the pictures; it's made if it's missing
 }
 
@@ -22,6 +25,7 @@ fn run(sheet_path: Path, folder: Path) {
   if io.is_same_file(sheet_path, painting_path) { fail WouldOverwriteSheet {} }
 
   io.save(painting_path, painting.paint(sheet).ppm())
+  io.write_stdout(report.report(recipes.suggest(sheet)))
 }
 
 fn complain(exit_code: u8, message: Str) -> u8 {

@@ -59,3 +59,20 @@ test "a damaged sheet is refused or painted" (position: u16, new_byte: u8?) {
   sheet = reading.read_sheet(input.utf8_lossy()) catch _ { return }
   expect painting.paint(sheet).pixels.size == sheet.paper.pixel_count()
 }
+
+test "recipes are printed" with scenarios {
+  with_tool(() => {
+    write_file(
+      "study.txt",
+      """
+        paper 1 1 white
+        paint lapis over-white #2846aa over-black #080e32 unowned
+        paint gum over-white white over-black black
+        target soot black
+        """,
+    )
+    expect run_command("study.txt out") == CommandResult {
+      stdout: "soot #000000\n  gum 1, then gum 1: #ffffff misses by 100.0 (clearly different)\n",
+    }
+  })
+}

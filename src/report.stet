@@ -1,0 +1,37 @@
+// Puts recipes into words.
+import colors { Color }
+import ./pigment
+import ./recipes { Recipe, Suggestion }
+
+pub const no_recipe = "no recipe: you own none of the sheet's paints"
+
+table verdict(miss_in_tenths: Size) -> Str {
+  0       => "exact"
+  1..=20  => "hard to tell apart"
+  21..=50 => "close"
+  else    => "clearly different"
+}
+
+pub fn hex(color: Color) -> Text {
+  "#" + pigment.channels_of(color).map(level => Int(level).hex(2)).join("")
+}
+
+pub fn steps(recipe: Recipe) -> Text {
+  (first, second) = (recipe.first, recipe.second)
+  "{first.paint.name} {first.strength}, then {second.paint.name} {second.strength}"
+}
+
+pub fn outcome(recipe: Recipe) -> Text {
+  "{hex(recipe.color)} misses by {recipe.miss / 10}.{recipe.miss % 10} ({verdict(recipe.miss)})"
+}
+
+pub fn report(suggestions: [Suggestion]) -> Text {
+  var text = ""
+  for suggestion in suggestions {
+    text.add("{suggestion.target.name} {hex(suggestion.target.color)}\n")
+    if suggestion.recipes.is_empty() { text.add("  {no_recipe}\n") }
+    for recipe in suggestion.recipes { text.add("  {steps(recipe)}: {outcome(recipe)}\n") }
+  }
+
+  text
+}
