@@ -6,9 +6,10 @@ import ./painting
 import ./reading
 import ./recipes
 import ./report
+import ./swatches
 
 // Previews a sheet's washes, and saves them in a folder as painting.ppm. Prints the closest
-// two-wash recipes for its target colors.
+// two-wash recipes for its target colors, and saves them there as swatches.svg.
 data Options {
   sheet: cli.File,   // the text file that lists the paper, paints, washes and targets
   folder: cli.File,  // where to save the pictures; it's made if it's missing
@@ -21,11 +22,16 @@ data WouldOverwriteSheet {}
 fn run(sheet_path: Path, folder: Path) {
   sheet = reading.read_sheet(io.read_text(sheet_path))
   painting_path: Path = "{folder}/painting.ppm"
+  swatches_path: Path = "{folder}/swatches.svg"
   io.make_folders(folder)
-  if io.is_same_file(sheet_path, painting_path) { fail WouldOverwriteSheet {} }
+  if io.is_same_file(sheet_path, painting_path) or io.is_same_file(sheet_path, swatches_path) {
+    fail WouldOverwriteSheet {}
+  }
 
+  suggestions = recipes.suggest(sheet)
   io.save(painting_path, painting.paint(sheet).ppm())
-  io.write_stdout(report.report(recipes.suggest(sheet)))
+  io.save(swatches_path, swatches.svg(suggestions, sheet.paper.color))
+  io.write_stdout(report.report(suggestions))
 }
 
 fn complain(exit_code: u8, message: Str) -> u8 {

@@ -36,7 +36,7 @@ test "a mistake is reported with its line, and the last painting is kept" with s
 
 test "the sheet is never overwritten" with scenarios {
   with_tool(() => {
-    path = "out/painting.ppm"
+    path = "out/{each("painting.ppm", "swatches.svg")}"
     write_file(path, study)
     expect run_command("{path} ./out") == refusal(2, "a picture would overwrite the sheet")
     expect read_file(path) == study
@@ -60,7 +60,7 @@ test "a damaged sheet is refused or painted" (position: u16, new_byte: u8?) {
   expect painting.paint(sheet).pixels.size == sheet.paper.pixel_count()
 }
 
-test "recipes are printed" with scenarios {
+test "recipes are printed, and saved as swatches" with scenarios {
   with_tool(() => {
     write_file(
       "study.txt",
@@ -74,5 +74,7 @@ test "recipes are printed" with scenarios {
     expect run_command("study.txt out") == CommandResult {
       stdout: "soot #000000\n  gum 1, then gum 1: #ffffff misses by 100.0 (clearly different)\n",
     }
+
+    expect (read_file("out/swatches.svg") else "").contains("misses by 100.0")
   })
 }

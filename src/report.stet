@@ -16,6 +16,10 @@ pub fn hex(color: Color) -> Text {
   "#" + pigment.channels_of(color).map(level => Int(level).hex(2)).join("")
 }
 
+pub fn heading(suggestion: Suggestion) -> Text {
+  "{suggestion.target.name} {hex(suggestion.target.color)}"
+}
+
 pub fn steps(recipe: Recipe) -> Text {
   (first, second) = (recipe.first, recipe.second)
   "{first.paint.name} {first.strength}, then {second.paint.name} {second.strength}"
@@ -28,7 +32,7 @@ pub fn outcome(recipe: Recipe) -> Text {
 pub fn report(suggestions: [Suggestion]) -> Text {
   var text = ""
   for suggestion in suggestions {
-    text.add("{suggestion.target.name} {hex(suggestion.target.color)}\n")
+    text.add("{heading(suggestion)}\n")
     if suggestion.recipes.is_empty() { text.add("  {no_recipe}\n") }
     for recipe in suggestion.recipes { text.add("  {steps(recipe)}: {outcome(recipe)}\n") }
   }

@@ -1,0 +1,88 @@
+// Draws the recipes as an SVG, with a row for each target.
+import colors { Color }
+import markup
+import ./recipes { Recipe, Suggestion, color_on }
+import ./report { heading, hex }
+
+const margin = 24
+const row_height = 204
+
+// Labels are in a monospaced font, whose characters are no wider than this.
+const character_width = 8
+
+fn patch(x: Int, y: Int, width: Int, height: Int, color: Color) -> Html {
+  "<rect x='{x}' y='{y}' width='{width}' height='{height}' fill='{hex(color)}'/>"
+}
+
+fn label(x: Int, y: Int, text: Str) -> Html { "<text x='{x}' y='{y}'>{text}</text>" }
+
+// This one is written on the paper, which may be dark.
+fn target_label(paper: Color, x: Int, y: Int) -> Html {
+  ink = if paper.to_oklab().0 < 0.6 { "#eeeeee" } else { "#555555" }
+  "<text x='{x}' y='{y}' fill='{ink}' font-size='11'>target</text>"
+}
+
+// On a scrap of the paper, the two washes overlap as she would test them. The target lies against
+// the overlap with no gap, where the eye is best at seeing a difference.
+fn card(recipe: Recipe, paper: Color, x: Int, y: Int) -> Html {
+  parts = [
+    patch(x, y, 280, 116, paper),
+    patch(x + 12, y + 10, 184, 56, color_on(paper, [recipe.first])),
+    patch(x + 84, y + 20, 184, 56, color_on(paper, [recipe.second])),
+    patch(x + 84, y + 20, 112, 46, recipe.color),
+    patch(x + 104, y + 66, 72, 40, recipe.target),
+    target_label(paper, x + 182, y + 102),
+    label(x, y + 134, report.steps(recipe)),
+    label(x, y + 151, report.outcome(recipe)),
+  ]
+  "<g>{parts}</g>\n"
+}
+
+fn row(suggestion: Suggestion, paper: Color, y: Int, column_width: Int) -> List<Html> {
+  var parts: List<Html> = [
+    patch(margin, y, 18, 18, suggestion.target.color),
+    "<text x='{margin + 26}' y='{y + 14}' font-weight='bold'>{heading(suggestion)}</text>\n",
+  ]
+  if suggestion.recipes.is_empty() { parts.push(label(margin, y + 44, report.no_recipe)) }
+  for at, recipe in suggestion.recipes {
+    parts.push(card(recipe, paper, margin + at * column_width, y + 28))
+  }
+
+  parts
+}
+
+// Wide enough for the longest label, since names can be of any length.
+fn column_width_for(suggestions: [Suggestion]) -> Int {
+  var longest = report.no_recipe.size
+  for suggestion in suggestions {
+    longest = max(longest, heading(suggestion).size + 3)
+    for recipe in suggestion.recipes {
+      longest = max(longest, max(report.steps(recipe).size, report.outcome(recipe).size))
+    }
+  }
+
+  longest * character_width + margin
+}
+
+pub fn svg(suggestions: [Suggestion], paper: Color) -> Text {
+  column_width = column_width_for(suggestions)
+  var parts = List<Html>(), columns = 1
+  for at, suggestion in suggestions {
+    parts.append(row(suggestion, paper, margin + at * row_height, column_width))
+    columns = max(columns, suggestion.recipes.size)
+  }
+
+  if suggestions.is_empty() {
+    parts.push(label(margin, 2 * margin, "the sheet has no targets"))
+  }
+
+  width = margin + columns * column_width
+  height = margin + max(suggestions.size, 1) * row_height
+  picture: Html = """
+    <svg xmlns="http://www.w3.org/2000/svg" width="{width}" height="{height}" viewBox="0 0 {width} {height}" font-family="monospace" font-size="13" fill="#222222">
+    <rect width="{width}" height="{height}" fill="#e6e6e6"/>
+    {parts}</svg>
+
+    """
+  picture.xml()
+}

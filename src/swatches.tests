@@ -1,0 +1,40 @@
+import ./reading
+
+const palette = """
+  paper 1 1 #fbf7ec
+  paint madder over-white #c42a52 over-black #1e050b
+  paint weld over-white #f7cf27 over-black #3a3008
+  """
+
+fn suggestions_for(entries: Str) -> List<Suggestion> {
+  recipes.suggest(reading.read_sheet("{palette}\n{entries}"))
+}
+
+const cream = colors.rgb(0xfb, 0xf7, 0xec)
+
+test "every recipe is drawn in its own color beside its target, with its miss" {
+  suggestions = suggestions_for("target apricot #eea86c\ntarget sky #80c0ff")
+  cards = svg(suggestions, cream).split_text("<g>").list()[1..].map(text => Text(text))
+  all_recipes = suggestions.flat_map(suggestion => suggestion.recipes)
+  expect cards.size == 6 and all_recipes.size == 6
+  for at, recipe in all_recipes {
+    expect cards[at].contains("height='46' fill='{hex(recipe.color)}'")
+    expect cards[at].contains("height='40' fill='{hex(recipe.target)}'")
+    expect cards[at].contains(report.steps(recipe))
+    expect cards[at].contains("misses by {(F64(recipe.miss) / 10).to_fixed(1)} ")
+  }
+}
+
+test "a name can't add markup" {
+  expect svg(suggestions_for("target <b>&co red"), cream).contains("&lt;b&gt;&amp;co #ff0000")
+}
+
+test "a long name gets room" {
+  expect column_width_for(suggestions_for("target {"x".repeat(200)} red")) > 200 * character_width
+}
+
+test "the picture says why it has no swatches" {
+  expect svg([], cream).contains("the sheet has no targets")
+  unmixable = recipes.suggest(reading.read_sheet("paper 1 1 white\ntarget rose pink"))
+  expect svg(unmixable, cream).contains("no recipe")
+}
