@@ -7,8 +7,8 @@ pub const no_recipe = "no recipe: you own none of the sheet's paints"
 
 table verdict(miss_in_tenths: Size) -> Str {
   0       => "exact"
-  1..=20  => "hard to tell apart"
-  21..=50 => "close"
+  1..=10  => "hard to tell apart"
+  11..=40 => "close"
   else    => "clearly different"
 }
 

@@ -27,5 +27,5 @@ test "a target says so when there's nothing to mix it from" {
 
 expect report_of("") == ""
 
-expect [1, 20, 21, 50, 51].map(miss => verdict(miss))
+expect [1, 10, 11, 40, 41].map(miss => verdict(miss))
   == ["hard to tell apart", "hard to tell apart", "close", "close", "clearly different"]
