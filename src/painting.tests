@@ -135,3 +135,59 @@ test "a soft wash stops at a reserve" {
   expect picture.at(20, 20) == cream and picture.at(24, 20) == cream
   expect picture.at(26, 20) != cream
 }
+
+// Points are small, so that shapes overlap each other and the paper, and often collapse to a line.
+type Near = Int where -8 <= it <= 24
+type Length = Int where 1 <= it <= 1_000_000
+
+type Figure =
+  | oval((Near, Near), Length, Length)
+  | outline([(Near, Near); 4], Bool)
+  | line([(Near, Near); 2], Length)
+
+fn Figure.text(self) -> Text {
+  match self {
+    :oval((x, y), across, down) => "ellipse {x},{y} {across} {down}"
+    :outline(points, is_smooth) => "{if is_smooth { "blob" } else { "polygon" }} {listed(points)}"
+    :line(points, width) => "stroke {width} {listed(points)}"
+  }
+}
+
+fn listed(points: [(Near, Near)]) -> Text { points.map(((x, y)) => "{x},{y}").join(" ") }
+
+data AnyWash {
+  grays: (u8, u8),
+  granulation: sheet.Percent,
+  strengths: (sheet.Percent, sheet.Percent),
+  softness: Length?,
+  figure: Figure,
+}
+
+fn AnyWash.text(self, name: Str) -> Text {
+  (light, dark) = (Int(max(@grays.0, @grays.1)).hex(2), Int(min(@grays.0, @grays.1)).hex(2))
+  soft = @softness.map(width => "soft {width}") else ""
+  """
+    paint {name} over-white #{light.repeat(3)} over-black #{dark.repeat(3)} granulation {@granulation}
+    wash {name} {@strengths.0} to {@strengths.1} {soft} {@figure.text()}
+    """
+}
+
+test "any washes can be painted on any paper, and the saved file keeps the reserve bare" (
+  washes: [AnyWash; 3],
+  reserve: Figure,
+  color: (u8, u8, u8),
+  tooth: sheet.Tooth,
+) {
+  var lines: List<Text> = ["paper 16 12 rgb({color.0},{color.1},{color.2}) tooth {tooth}"]
+  lines.push("reserve {reserve.text()}")
+  for at, wash in washes { lines.push(wash.text("paint{at}")) }
+  study = reading.read_sheet(lines.join("\n"))
+  file = paint(study).ppm()
+  pixels = file.strip_prefix("P6\n16 12\n255\n") else panic("the header is wrong")
+  expect pixels.size == 16 * 12 * 3
+  for pixel in 0..16 * 12 {
+    if study.reserves[0].depth(study.paper.center_of(pixel)) > 0 {
+      expect pixels[3 * pixel..3 * pixel + 3] == [color.0, color.1, color.2]
+    }
+  }
+}
