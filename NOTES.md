@@ -15,3 +15,17 @@ The spec is a short brief. These are the readings that were chosen, for the owne
 5. No two washes of my paints come closer to the target than the first recipe.
 6. At full strength, a paint looks just as I recorded it, over white and over black.
 7. My sheet is never overwritten, and a mistake in it is reported with its line before anything is saved.
+
+## Other rules
+- A pixel is reserved if its center is in a reserve. A reserve's edge is exact, while a wash's wanders by a few pixels, as a hand's would.
+- Bare paper is one flat color. Its texture shows only through pigment.
+- The same sheet always gives the same pictures. Inserting a wash changes how the later ones wander and pool.
+- A wash dries with a rim around a reserve, even if it's soft, and with none where it runs off the paper.
+- Where an outline crosses itself, a part that it encloses twice is outside it.
+- A paint that's lighter over black than over white, in red, green or blue, is refused, since the model has no such paint.
+- Coordinates and lengths go up to a million, so a shape may run far off the paper.
+- A recipe's strengths are whole numbers from 1 to 100. Of two equally close recipes, the one whose strengths add up to less wins.
+- A recipe's color and its swatch are for even washes on the sheet's paper, without grain or rims.
+- A miss of 0 is called exact, up to 1.0 hard to tell apart, up to 4.0 close, and beyond that clearly different.
+- With no owned paint, each target says that it has no recipe, and the run still succeeds.
+- Both pictures are replaced on every run, even with no washes or no targets, so that an old one isn't taken for new.
