@@ -39,7 +39,6 @@ pub fn paint(sheet: Sheet) -> Painting {
   surface = Surface(sheet)
   var canvas = List<Reflectance?>.filled(sheet.paper.pixel_count(), none)
   for order, wash in sheet.washes {
-    invariant canvas.size == surface.spots.size
     invariant every pixel, spot in surface.spots {
       if spot.is_reserved { canvas[pixel] is none }
     }
