@@ -1,5 +1,4 @@
 // The Kubelka-Munk model of a layer of paint, worked out separately for red, green and blue light.
-import arrays
 import colors { Color }
 
 // The fraction of red, green and blue light that a surface sends back, each from 0 to 1.
@@ -25,7 +24,7 @@ fn level_of(light: F64) -> u8 {
 }
 
 pub fn reflectance_of(color: Color) -> Reflectance {
-  arrays.map(channels_of(color), level => light_at(F64(level)))
+  [light_at(F64(color.red())), light_at(F64(color.green())), light_at(F64(color.blue()))]
 }
 
 pub fn color_of(reflectance: Reflectance) -> Color {
@@ -71,14 +70,16 @@ fn Response.over(self, ground: F64) -> F64 {
 pub fn Pigment.new(over_white: Color, over_black: Color) -> Pigment {
   require is_possible(over_white, over_black)
 
-  white = channels_of(over_white)
-  black = channels_of(over_black)
-  Pigment { channels: arrays.map([0, 1, 2], at => Coefficients.fit(white[at], black[at])) }
+  red = Coefficients.fit(over_white.red(), over_black.red())
+  green = Coefficients.fit(over_white.green(), over_black.green())
+  blue = Coefficients.fit(over_white.blue(), over_black.blue())
+  Pigment { channels: [red, green, blue] }
 }
 
 // A thickness of 1 is the paint as it was recorded.
 pub fn Pigment.layer(self, thickness: F64) -> Layer {
-  Layer { channels: arrays.map(@channels, channel => channel.response(thickness)) }
+  [red, green, blue] = @channels
+  Layer { channels: [red.response(thickness), green.response(thickness), blue.response(thickness)] }
 }
 
 pub fn Layer.over(self, ground: Reflectance) -> Reflectance {
