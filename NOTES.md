@@ -17,7 +17,7 @@ The spec is a short brief. These are the readings that were chosen, for the owne
 7. My sheet is never overwritten, and a mistake in it is reported with its line before anything is saved.
 
 ## Other rules
-- A pixel is reserved if its center is in a reserve. A reserve's edge is exact, while a wash's wanders by a few pixels, as a hand's would.
+- A pixel is reserved if its center is in a reserve or on its edge. A reserve's edge is exact, while a wash's wanders by a few pixels, as a hand's would.
 - Bare paper is one flat color. Its texture shows only through pigment.
 - The same sheet always gives the same pictures. Inserting a wash changes how the later ones wander and pool.
 - A wash dries with a rim around a reserve, even if it's soft, and with none where it runs off the paper.

@@ -31,9 +31,12 @@ fn glaze(edit canvas: List<Reflectance?>, paper: Paper, paint: Paint, cells: [Ce
 pub fn paint(sheet: Sheet) -> Painting {
   claim result.paper == sheet.paper and result.pixels.size == sheet.paper.pixel_count()
 
-  // What's reserved stays exactly the paper's color.
+  // What any one of the reserves covers stays exactly the paper's color. This doesn't go through
+  // `Sheet.is_reserved`, so that a slip there can't change the claim along with the code.
   claim every pixel, color in result.pixels {
-    if sheet.is_reserved(pixel) { color == sheet.paper.color }
+    every reserve in sheet.reserves {
+      if reserve.covers(sheet.paper.center_of(pixel)) { color == sheet.paper.color }
+    }
   }
 
   surface = Surface(sheet)
@@ -52,6 +55,10 @@ pub fn paint(sheet: Sheet) -> Painting {
 
 // The picture as a binary PPM file.
 pub fn Painting.ppm(self) -> List<u8> {
+  claim result
+    == "P6\n{@paper.width} {@paper.height}\n255\n".bytes
+      + @pixels.flat_map(color => [color.red(), color.green(), color.blue()])
+
   var file = "P6\n{@paper.width} {@paper.height}\n255\n".into_bytes()
   for color in @pixels { file.extend(pigment.channels_of(color)) }
   file

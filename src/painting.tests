@@ -191,3 +191,66 @@ test "any washes can be painted on any paper, and the saved file keeps the reser
     }
   }
 }
+
+type Radius = Int where 1 <= it <= 16
+
+// The reserves whose pixels can be worked out in whole numbers, without any of shapes.stet.
+type Mask =
+  | rectangle((Near, Near), (Near, Near))
+  | circle((Near, Near), Radius)
+  | ellipse((Near, Near), Radius, Radius)
+  | triangle([(Near, Near); 3])
+
+fn Mask.text(self) -> Text {
+  match self {
+    :rectangle(corner, opposite) => "rectangle {listed([corner, opposite])}"
+    :circle(center, radius) => "circle {listed([center])} {radius}"
+    :ellipse(center, across, down) => "ellipse {listed([center])} {across} {down}"
+    :triangle(corners) => "polygon {listed(corners)}"
+  }
+}
+
+// Whether the center of the pixel at x, y is inside the mask or on its edge. Lengths are doubled,
+// which makes that center a whole number.
+fn Mask.hides(self, x: Int, y: Int) -> Bool {
+  match self {
+    :rectangle((x1, y1), (x2, y2)) =>
+      min(x1, x2) <= x < max(x1, x2) and min(y1, y2) <= y < max(y1, y2)
+    :circle(center, radius) => Mask.ellipse(center, radius, radius).hides(x, y)
+    :ellipse((center_x, center_y), across, down) => ((2 * (x - center_x) + 1) * down).pow(2)
+        + ((2 * (y - center_y) + 1) * across).pow(2)
+      <= (2 * across * down).pow(2)
+    :triangle([a, b, c]) => {
+      sides = [(a, b), (b, c), (c, a)].map((((x1, y1), (x2, y2))) => {
+        (x2 - x1) * (2 * (y - y1) + 1) - (y2 - y1) * (2 * (x - x1) + 1)
+      })
+
+      // A triangle that has collapsed to a line ends at its corners.
+      is_within_reach = min(a.0, min(b.0, c.0)) <= x < max(a.0, max(b.0, c.0))
+        and min(a.1, min(b.1, c.1)) <= y < max(a.1, max(b.1, c.1))
+      is_within_reach and (sides.all(side => side >= 0) or sides.all(side => side <= 0))
+    }
+  }
+}
+
+fn expect_only_masks_bare(masks: [Mask]) {
+  reserves = masks.map(mask => "reserve {mask.text()}").join("\n")
+  picture = painted("23 19 #fdf8ee", "wash lapis 100 rectangle -99,-99 99,99\n{reserves}")
+  for y in 0..19 {
+    for x in 0..23 {
+      expect (picture.at(x, y) == cream) == masks.any(mask => mask.hides(x, y))
+    }
+  }
+}
+
+test "every reserve stays bare, however many there are, and nothing else does" (masks: List<Mask>) {
+  expect_only_masks_bare(masks)
+}
+
+test "each of many reserves stays bare" {
+  expect_only_masks_bare(List.filled_by(100, at => Mask.circle((at % 10 * 2 + 1, at / 10 * 2), 1)))
+}
+
+test "a pixel whose center is just on a reserve's slanted side stays bare" {
+  expect_only_masks_bare([:triangle([(0, 0), (15, 23), (-7, 1)])])
+}

@@ -111,6 +111,10 @@ fn Ellipse.depth(self, point: Point) -> F64 {
   reach * (1 - reach) / (scaled / @radii).length()
 }
 
+// Rounding can put a point that's on a slanted side up to about 1e-9 to either side of it. With
+// whole-number corners up to a million, a pixel's center that isn't on a side is over 1e-7 from it.
+const on_outline = 1e-8
+
 // A point is inside if a ray from it crosses the outline an odd number of times.
 fn outline_depth(corners: [Point], point: Point) -> F64 {
   var nearest_squared = F64.infinity(), is_inside = false, start = corners[corners.size - 1]
@@ -125,7 +129,8 @@ fn outline_depth(corners: [Point], point: Point) -> F64 {
     start = end
   }
 
-  if is_inside { nearest_squared.sqrt() } else { -nearest_squared.sqrt() }
+  nearest = nearest_squared.sqrt()
+  if nearest < on_outline { 0 } else if is_inside { nearest } else { -nearest }
 }
 
 fn stroke_depth(dabs: [Dab], point: Point) -> F64 {

@@ -51,3 +51,14 @@ test "nothing outside a shape's bounds is inside it" (places: [(i8, i8); 4], pla
     expect shape.covers(point) == (shape.depth(point) >= 0)
   }
 }
+
+test "the longest side tells a center that's on it from one that's just off it" {
+  on_side = polygon([vec2(-999_999, -333_332), vec2(999_999, 333_334), vec2(0, 999_999)])
+  for step in 0..1000 {
+    expect on_side.covers(vec2(3 * F64(step) + 1.5, F64(step) + 1.5))
+  }
+
+  // This side passes 0.5,0.5 about 3.5e-7 away.
+  near_side = polygon([vec2(-1_000_000, -999_999), vec2(1_000_000, 999_999), vec2(999_999, 0)])
+  expect not near_side.covers(vec2(0.5, 0.5)) and near_side.covers(vec2(-0.5, -0.5))
+}

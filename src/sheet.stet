@@ -55,6 +55,8 @@ pub fn Paper.center_of(self, pixel: Int) -> Point {
 }
 
 pub fn Sheet.is_reserved(self, pixel: Int) -> Bool {
+  claim result == any reserve in @reserves { reserve.covers(@paper.center_of(pixel)) }
+
   center = @paper.center_of(pixel)
   @reserves.any(reserve => reserve.covers(center))
 }
