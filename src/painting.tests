@@ -254,3 +254,27 @@ test "each of many reserves stays bare" {
 test "a pixel whose center is just on a reserve's slanted side stays bare" {
   expect_only_masks_bare([:triangle([(0, 0), (15, 23), (-7, 1)])])
 }
+
+// Judges by eye, as it were: each pixel's red says how thick its paint is, to within a few grains.
+test "the picture shows as much pigment as was poured, even where it heaps up" {
+  (strength, shape) = each((100, "circle 40,40 30"), (100, "circle 0,0 999"), (7, "circle 9,9 50"))
+  study = reading.read_sheet("""
+    paper 80 80 white
+    paint slate over-white #808080 over-black black granulation 100
+    wash slate {strength} {shape}
+    reserve circle 30,30 6
+    """)
+  slate = study.paints[0].pigment()
+  reds = List.filled_by(4000, grains => {
+    pigment.color_of(slate.layer(F64(grains) / 1000).over([1, 1, 1])).red()
+  })
+
+  seen = paint(study).pixels.filter(color => color != study.paper.color).sum(color => {
+    fewest = reds.partition_point(red => red > color.red())
+    most = reds.partition_point(red => red >= color.red()) - 1
+    F64(fewest + most) / 2
+  })
+
+  poured = pouring.pour(study.washes[0], Surface(study), pattern: 0).sum(cell => F64(cell.grains))
+  expect (seen / poured).is_near(1, 0.001)
+}

@@ -26,6 +26,13 @@ pub spec fn avoids_reserves(cells: [Cell], surface: Surface) -> Bool {
   }
 }
 
+// The cells go row by row, so no pixel is among them twice.
+pub spec fn is_in_order(cells: [Cell]) -> Bool {
+  every later in 0..cells.size {
+    every earlier in 0..later { cells[earlier].pixel < cells[later].pixel }
+  }
+}
+
 // A hand-painted edge wanders from its shape by up to this many pixels each way, and is frayed by
 // the paper's bumps by up to this many more.
 const wander = 2.0
@@ -84,7 +91,7 @@ fn Brush.pooling_pull(self, point: Point) -> F64 {
 
 // Returns none if the pixel gets no pigment.
 fn Brush.cell_at(self, pixel: Int) -> Cell? {
-  claim if result is some(cell) { avoids_reserves([cell], @surface) }
+  claim if result is some(cell) { cell.pixel == pixel and avoids_reserves([cell], @surface) }
 
   spot = @surface.spots[pixel]
   if spot.is_reserved { return none }
@@ -114,9 +121,12 @@ fn Brush.cell_at(self, pixel: Int) -> Cell? {
 
 fn Brush.pour_row(self, start: Int, length: Int) -> List<Cell> {
   claim avoids_reserves(result, @surface)
+  claim is_in_order(result) and every cell in result { start <= cell.pixel < start + length }
 
   var cells = List<Cell>()
   for pixel in start..start + length {
+    invariant is_in_order(cells) and every cell in cells { start <= cell.pixel < pixel }
+
     if @cell_at(pixel) is some(cell) { cells.push(cell) }
   }
 
@@ -125,6 +135,7 @@ fn Brush.pour_row(self, start: Int, length: Int) -> List<Cell> {
 
 pub fn pour(wash: Wash, surface: Surface, pattern: Int) -> List<Cell> {
   claim avoids_reserves(result, surface)
+  claim is_in_order(result)
 
   brush = Brush { wash, surface, pattern }
   paper = surface.paper
@@ -139,6 +150,12 @@ pub fn pour(wash: Wash, surface: Surface, pattern: Int) -> List<Cell> {
   )
 
   var cells = List<Cell>()
-  for row in rows { cells.extend(row) }
+  for at, row in rows {
+    invariant is_in_order(cells)
+    invariant every cell in cells { cell.pixel < (top + at) * paper.width }
+
+    cells.extend(row)
+  }
+
   cells
 }
