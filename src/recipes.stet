@@ -12,6 +12,16 @@ pub type Strength = Int where 1 <= it <= 100
 // An even wash of one paint.
 pub data Coat { paint: Paint, strength: Strength }
 
+// The color of one even wash over another on the paper. The claims are stated with this, apart from
+// both the search and `color_on`.
+spec fn two_washes(paper: Color, first: Coat, second: Coat) -> Color {
+  pigment.color_of(coated(coated(pigment.reflectance_of(paper), first), second))
+}
+
+spec fn coated(ground: pigment.Reflectance, coat: Coat) -> pigment.Reflectance {
+  coat.paint.pigment().layer(F64(coat.strength) / 100).over(ground)
+}
+
 pub type Recipe {
   pub readonly first: Coat,
   pub readonly second: Coat,  // Laid over the first, once that's dry.
@@ -31,8 +41,18 @@ fn layer_of(paint: Paint, strength: Strength) -> pigment.Layer {
 
 // The color that some coats make on the paper, laid in this order.
 pub fn color_on(paper: Color, coats: [Coat]) -> Color {
+  claim if coats is [first, second] { result == two_washes(paper, first, second) }
+
   var light = pigment.reflectance_of(paper)
-  for coat in coats { light = layer_of(coat.paint, coat.strength).over(light) }
+  spec bare = light
+  for at, coat in coats {
+    invariant if at == 0 { identical(light, bare) }
+    invariant if at == 1 { identical(light, coated(bare, coats[0])) }
+    invariant if at == 2 { identical(light, coated(coated(bare, coats[0]), coats[1])) }
+
+    light = layer_of(coat.paint, coat.strength).over(light)
+  }
+
   pigment.color_of(light)
 }
 
@@ -92,10 +112,15 @@ fn best_choices(
 
 // For each wanted color, the choices of the few pairs of paints that come closest, in order.
 fn search(paper: Color, owned: [Paint], wanted: [Oklab]) -> List<List<Choice>> {
+  claim result.size == wanted.size
+  claim every choices in result { choices.size == min(owned.size * (owned.size + 1) / 2, 3) }
+
   if wanted.is_empty() { return [] }
 
   var pairs = List<(Size, Size)>()
   for one in 0..owned.size {
+    invariant 2 * pairs.size == one * (2 * owned.size - one + 1)
+
     for other in one..owned.size { pairs.push((one, other)) }
   }
 
@@ -108,9 +133,10 @@ fn search(paper: Color, owned: [Paint], wanted: [Oklab]) -> List<List<Choice>> {
   })
 }
 
-spec fn answers(suggestion: Suggestion, target: Target, paints: [Paint]) -> Bool {
+spec fn answers(suggestion: Suggestion, target: Target, paper: Color, paints: [Paint]) -> Bool {
   suggestion.target == target and every recipe in suggestion.recipes {
     recipe.target == target.color
+      and recipe.color == two_washes(paper, recipe.first, recipe.second)
       and paints.has(recipe.first.paint)
       and paints.has(recipe.second.paint)
   }
@@ -118,7 +144,8 @@ spec fn answers(suggestion: Suggestion, target: Target, paints: [Paint]) -> Bool
 
 fn suggestion_for(target: Target, paper: Color, owned: [Paint], choices: [Choice]) -> Suggestion {
   proved require every paint in owned { paint.is_owned }
-  claim answers(result, target, owned)
+  claim answers(result, target, paper, owned)
+  claim result.recipes.size == choices.size
 
   var recipes = List<Recipe>()
   for choice in choices {
@@ -131,9 +158,18 @@ fn suggestion_for(target: Target, paper: Color, owned: [Paint], choices: [Choice
 }
 
 pub fn suggest(sheet: Sheet) -> List<Suggestion> {
-  // Each target gets recipes that were measured against it, and made from the sheet's own paints.
+  // Each target gets recipes that are made from the sheet's own paints, have the color that their
+  // two washes make on the sheet's paper, and were measured against that target.
   claim result.size == sheet.targets.size
-  claim every at, suggestion in result { answers(suggestion, sheet.targets[at], sheet.paints) }
+  claim every at, suggestion in result {
+    answers(suggestion, sheet.targets[at], sheet.paper.color, sheet.paints)
+  }
+
+  // There's a recipe for each pair of her paints, up to three. So one paint is enough for one.
+  spec owned_count = sheet.paints.count(paint => paint.is_owned)
+  claim every suggestion in result {
+    suggestion.recipes.size == min(owned_count * (owned_count + 1) / 2, 3)
+  }
 
   paper = sheet.paper.color
   owned = sheet.paints.filter(paint => paint.is_owned)
