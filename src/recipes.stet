@@ -1,4 +1,6 @@
 // Finds the two washes that come closest to each target color.
+part proofs/recipes
+
 import colors { Color }
 import parallel
 import ./difference { Oklab }
@@ -11,16 +13,6 @@ pub type Strength = Int where 1 <= it <= 100
 
 // An even wash of one paint.
 pub data Coat { paint: Paint, strength: Strength }
-
-// The color of one even wash over another on the paper. The claims are stated with this, apart from
-// both the search and `color_on`.
-spec fn two_washes(paper: Color, first: Coat, second: Coat) -> Color {
-  pigment.color_of(coated(coated(pigment.reflectance_of(paper), first), second))
-}
-
-spec fn coated(ground: pigment.Reflectance, coat: Coat) -> pigment.Reflectance {
-  coat.paint.pigment().layer(F64(coat.strength) / 100).over(ground)
-}
 
 pub type Recipe {
   pub readonly first: Coat,
@@ -72,14 +64,23 @@ fn Trial.rank(self, wanted: Oklab) -> (Int, Int) {
 
 // Every strength of one paint under every strength of another.
 fn trials_of(paper: Color, first: Paint, second: Paint) -> List<Trial> {
+  claim result.size == 100 * 100 and are_in_turn(result, paper, first, second)
+
   bare = pigment.reflectance_of(paper)
   glazes = List.filled_by(100, at => layer_of(second, at + 1))
   var trials = List<Trial>()
   for strength in 1..=100 {
+    invariant trials.size == 100 * (strength - 1) and are_in_turn(trials, paper, first, second)
+
     ground = layer_of(first, strength).over(bare)
     for at, glaze in glazes {
+      invariant trials.size == 100 * (strength - 1) + at
+      invariant are_in_turn(trials, paper, first, second)
+
       look = Oklab(pigment.color_of(glaze.over(ground)))
-      trials.push(Trial { first: strength, second: at + 1, look })
+      trial = Trial { first: strength, second: at + 1, look }
+      prove trial.is_real(paper, first, second)
+      trials.push(trial)
     }
   }
 
@@ -88,6 +89,20 @@ fn trials_of(paper: Color, first: Paint, second: Paint) -> List<Trial> {
 
 // A trial, and the positions of its two paints among those that she owns.
 data Choice { under: Size, over: Size, trial: Trial }
+
+fn choices_of(paper: Color, owned: [Paint], under: Size, over: Size) -> List<Choice> {
+  proved require under < owned.size and over < owned.size
+  claim are_exhaustive(result, paper, owned, under, over)
+
+  trials_of(paper, owned[under], owned[over]).map(trial => Choice { under, over, trial })
+}
+
+fn closest(choices: [Choice], wanted: Oklab) -> Choice {
+  claim choices.has(result)
+  claim every choice in choices { result.trial.rank(wanted) <= choice.trial.rank(wanted) }
+
+  choices.min_by(choice => choice.trial.rank(wanted)) else panic("there are trials")
+}
 
 // The best that two paints can do, in either order, for each wanted color. The trials are most of
 // the work, so all the targets share them.
@@ -98,57 +113,92 @@ fn best_choices(
   other: Size,
   wanted: [Oklab],
 ) -> List<Choice> {
-  var choices = List<Choice>()
-  for (under, over) in [(one, other), (other, one)] {
-    for trial in trials_of(paper, owned[under], owned[over]) {
-      choices.push(Choice { under, over, trial })
+  proved require one < owned.size and other < owned.size
+  claim result.size == wanted.size
+  claim every at, choice in result {
+    choice.is_for(one, other) and choice.is_best_of_its_pair(paper, owned, wanted[at])
+  }
+
+  choices = choices_of(paper, owned, one, other) + choices_of(paper, owned, other, one)
+  best = wanted.map(look => closest(choices, look))
+  prove every at, choice in best {
+    choice.is_for(one, other) and choice.is_best_of_its_pair(paper, owned, wanted[at])
+  } by {
+    best_tried_is_unbeaten(choice.trial, choices[..100 * 100], paper, owned, one, other, wanted[at])
+    best_tried_is_unbeaten(choice.trial, choices[100 * 100..], paper, owned, other, one, wanted[at])
+  }
+
+  best
+}
+
+// Each way to pick two of this many paints, which may be the same one.
+fn pairs_of(count: Size) -> List<(Size, Size)> {
+  claim 2 * result.size == count * (count + 1)
+  claim are_pairs_before(result, count, 0, count)
+
+  var pairs = List<(Size, Size)>()
+  for one in 0..count {
+    invariant 2 * pairs.size == one * (2 * count - one + 1)
+    invariant are_pairs_before(pairs, one, 0, count)
+
+    for other in one..count {
+      invariant 2 * pairs.size == one * (2 * count - one + 1) + 2 * (other - one)
+      invariant are_pairs_before(pairs, one, other, count)
+
+      pairs.push((one, other))
     }
   }
 
-  wanted.map(
-    look => choices.min_by(choice => choice.trial.rank(look)) else panic("there are trials")
-  )
+  pairs
+}
+
+fn closest_few(take all: List<Choice>, wanted: Oklab) -> List<Choice> {
+  proved require are_different_pairs(all)
+  claim result.size == min((old all).size, recipes_per_target) and are_different_pairs(result)
+  claim are_closest_of(result, old all, wanted)
+
+  var choices = all
+  choices.sort_by(choice => choice.trial.rank(wanted))
+  choices.truncate(recipes_per_target)
+  choices
 }
 
 // For each wanted color, the choices of the few pairs of paints that come closest, in order.
 fn search(paper: Color, owned: [Paint], wanted: [Oklab]) -> List<List<Choice>> {
   claim result.size == wanted.size
-  claim every choices in result { choices.size == min(owned.size * (owned.size + 1) / 2, 3) }
+  claim every at, choices in result { are_winners(choices, paper, owned, wanted[at]) }
 
   if wanted.is_empty() { return [] }
 
-  var pairs = List<(Size, Size)>()
-  for one in 0..owned.size {
-    invariant 2 * pairs.size == one * (2 * owned.size - one + 1)
-
-    for other in one..owned.size { pairs.push((one, other)) }
+  pairs = pairs_of(owned.size)
+  by_pair = parallel.filled_by(
+    pairs.size,
+    at => best_choices(paper, owned, pairs[at].0, pairs[at].1, wanted),
+  )
+  prove every place, best in by_pair {
+    best.size == wanted.size and every at, choice in best {
+      choice.is_for(pairs[place].0, pairs[place].1)
+        and choice.is_best_of_its_pair(paper, owned, wanted[at])
+    }
   }
 
-  by_pair = parallel.map(pairs, ((one, other)) => best_choices(paper, owned, one, other, wanted))
-  List.filled_by(wanted.size, at => {
-    var choices = by_pair.map(best => best[at])
-    choices.sort_by(choice => choice.trial.rank(wanted[at]))
-    choices.truncate(recipes_per_target)
-    choices
-  })
-}
-
-spec fn answers(suggestion: Suggestion, target: Target, paper: Color, paints: [Paint]) -> Bool {
-  suggestion.target == target and every recipe in suggestion.recipes {
-    recipe.target == target.color
-      and recipe.color == two_washes(paper, recipe.first, recipe.second)
-      and paints.has(recipe.first.paint)
-      and paints.has(recipe.second.paint)
+  found = List.filled_by(wanted.size, at => closest_few(by_pair.map(best => best[at]), wanted[at]))
+  prove every at, few in found { are_winners(few, paper, owned, wanted[at]) } by {
+    closest_of_every_pair_win(few, by_pair.map(best => best[at]), pairs, paper, owned, wanted[at])
   }
+
+  found
 }
 
 fn suggestion_for(target: Target, paper: Color, owned: [Paint], choices: [Choice]) -> Suggestion {
   proved require every paint in owned { paint.is_owned }
   claim answers(result, target, paper, owned)
-  claim result.recipes.size == choices.size
+  claim follow(result.recipes, choices, owned)
 
   var recipes = List<Recipe>()
-  for choice in choices {
+  for at, choice in choices {
+    invariant follow(recipes, choices[..at], owned)
+
     first = Coat { paint: owned[choice.under], strength: choice.trial.first }
     second = Coat { paint: owned[choice.over], strength: choice.trial.second }
     recipes.push(Recipe(paper, first, second, target.color))
@@ -166,18 +216,123 @@ pub fn suggest(sheet: Sheet) -> List<Suggestion> {
   }
 
   // There's a recipe for each pair of her paints, up to three. So one paint is enough for one.
-  spec owned_count = sheet.paints.count(paint => paint.is_owned)
+  spec hers = sheet.paints.filter(paint => paint.is_owned)
   claim every suggestion in result {
-    suggestion.recipes.size == min(owned_count * (owned_count + 1) / 2, 3)
+    suggestion.recipes.size == min(hers.size * (hers.size + 1) / 2, 3)
+  }
+
+  // The first recipe is the closest that there is, and each later one is the closest that has a
+  // different pair of paints.
+  spec looks = sheet.targets.map(target => Oklab(target.color))
+  claim every at, suggestion in result {
+    are_closest(suggestion.recipes, sheet.paper.color, hers, looks[at])
+  }
+
+  claim if has_no_repeats(sheet.paints) {
+    every suggestion in result { use_different_pairs(suggestion.recipes) }
   }
 
   paper = sheet.paper.color
   owned = sheet.paints.filter(paint => paint.is_owned)
-  found = search(paper, owned, sheet.targets.map(target => Oklab(target.color)))
+  wanted = sheet.targets.map(target => Oklab(target.color))
+  found = search(paper, owned, wanted)
   var suggestions = List<Suggestion>()
   for at, target in sheet.targets {
+    invariant suggestions.size == at
+    invariant every done, suggestion in suggestions {
+      answers(suggestion, sheet.targets[done], paper, sheet.paints)
+        and follow(suggestion.recipes, found[done], owned)
+    }
+
     suggestions.push(suggestion_for(target, paper, owned, found[at]))
   }
 
+  prove if has_no_repeats(sheet.paints) { has_no_repeats(owned) }
+  prove every at, suggestion in suggestions {
+    are_closest(suggestion.recipes, paper, owned, wanted[at])
+      and if has_no_repeats(owned) { use_different_pairs(suggestion.recipes) }
+  } by {
+    winners_make_the_closest_recipes(suggestion.recipes, found[at], paper, owned, wanted[at])
+  }
+
   suggestions
+}
+
+// The rest of this file is the terms of those claims. No code runs it, and it's kept apart from
+// `color_on` and the search so that a slip in them can't change the claims too.
+
+fn coated(ground: pigment.Reflectance, coat: Coat) -> pigment.Reflectance {
+  coat.paint.pigment().layer(F64(coat.strength) / 100).over(ground)
+}
+
+// The color of one even wash over another on the paper.
+fn two_washes(paper: Color, first: Coat, second: Coat) -> Color {
+  pigment.color_of(coated(coated(pigment.reflectance_of(paper), first), second))
+}
+
+// It's optional because a proof takes it to be none if the floating-point arithmetic panics.
+fn look_of(paper: Color, first: Coat, second: Coat) -> Oklab? {
+  Oklab(two_washes(paper, first, second))
+}
+
+spec fn answers(suggestion: Suggestion, target: Target, paper: Color, paints: [Paint]) -> Bool {
+  suggestion.target == target and every recipe in suggestion.recipes {
+    recipe.target == target.color
+      and recipe.color == two_washes(paper, recipe.first, recipe.second)
+      and paints.has(recipe.first.paint)
+      and paints.has(recipe.second.paint)
+  }
+}
+
+// Whether one paint under another comes no closer than `look` at any strengths, nor as close with
+// strengths that add up to less than `used`.
+spec fn is_unbeaten(
+  look: Oklab,
+  used: Int,
+  paper: Color,
+  under: Paint,
+  over: Paint,
+  wanted: Oklab,
+) -> Bool {
+  every first: Strength, second: Strength {
+    look_of(paper, Coat { paint: under, strength: first }, Coat { paint: over, strength: second })
+        is some(rival)
+      and (look.squared_distance(wanted), used) <= (rival.squared_distance(wanted), first + second)
+  }
+}
+
+spec fn Recipe.holds_off(self, paper: Color, under: Paint, over: Paint, wanted: Oklab) -> Bool {
+  look_of(paper, @first, @second) is some(look)
+    and is_unbeaten(look, @first.strength + @second.strength, paper, under, over, wanted)
+}
+
+spec fn Recipe.is_made_of(self, one: Paint, other: Paint) -> Bool {
+  (@first.paint == one and @second.paint == other)
+    or (@first.paint == other and @second.paint == one)
+}
+
+// No two washes of these paints beat a recipe, unless an earlier recipe has those two paints.
+spec fn are_closest(recipes: [Recipe], paper: Color, paints: [Paint], wanted: Oklab) -> Bool {
+  every place, recipe in recipes {
+    every under in paints {
+      every over in paints {
+        recipe.holds_off(paper, under, over, wanted)
+          or any earlier in 0..place { recipes[earlier].is_made_of(under, over) }
+      }
+    }
+  }
+}
+
+spec fn has_no_repeats(paints: [Paint]) -> Bool {
+  every later in 0..paints.size {
+    every earlier in 0..later { paints[earlier] != paints[later] }
+  }
+}
+
+spec fn use_different_pairs(recipes: [Recipe]) -> Bool {
+  every later, recipe in recipes {
+    every earlier in 0..later {
+      not recipes[earlier].is_made_of(recipe.first.paint, recipe.second.paint)
+    }
+  }
 }

@@ -29,3 +29,29 @@ expect report_of("") == ""
 
 expect [1, 10, 11, 40, 41].map(miss => verdict(miss))
   == ["hard to tell apart", "hard to tell apart", "close", "close", "clearly different"]
+
+const evening: [u8] = embed "../examples/evening.txt"
+
+// It has six owned paints, and its later recipes need the last two of them.
+test "the example gives the recipes that the README begins to show" {
+  set_time_limit(120s)
+  expect report(recipes.suggest(reading.read_sheet(evening.utf8_lossy()))) == """
+    dusk #6b5b8a
+      lapis 40, then madder 27: #6e5993 misses by 1.8 (close)
+      lapis 50, then sienna 18: #5c6384 misses by 3.5 (close)
+      indigo 39, then madder 19: #6c5d75 misses by 3.7 (close)
+    moss #7a8f45
+      lapis 34, then weld 62: #868b41 misses by 1.9 (close)
+      indigo 31, then weld 46: #868a44 misses by 2.1 (close)
+      malachite 38, then sienna 28: #778f61 misses by 3.4 (close)
+    apricot #eea86c
+      madder 19, then weld 31: #eda86d misses by 0.2 (hard to tell apart)
+      weld 9, then sienna 27: #e0ad72 misses by 2.4 (close)
+      sienna 1, then sienna 30: #dda87c misses by 3.2 (close)
+    turquoise #30c0d8
+      malachite 29, then lapis 12: #7bb5b4 misses by 6.6 (clearly different)
+      malachite 37, then indigo 6: #77b9a5 misses by 7.9 (clearly different)
+      malachite 44, then madder 2: #77bea5 misses by 8.1 (clearly different)
+
+    """
+}

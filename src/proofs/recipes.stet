@@ -1,0 +1,211 @@
+// Why the search finds the closest recipes: it tries every strength of each pair of paints in both
+// orders, keeps the best of each pair, and then takes the closest few of those.
+part of recipes
+
+// Whether it has the look that these paints really make at its strengths.
+spec fn Trial.is_real(self, paper: Color, under: Paint, over: Paint) -> Bool {
+  look_of(paper, Coat { paint: under, strength: @first }, Coat { paint: over, strength: @second })
+    == some(@look)
+}
+
+// Whether they're real, and their strengths count up from 1 and 1 without skipping any.
+spec fn are_in_turn(trials: [Trial], paper: Color, under: Paint, over: Paint) -> Bool {
+  every at, trial in trials {
+    trial.first == at / 100 + 1
+      and trial.second == at % 100 + 1
+      and trial.is_real(paper, under, over)
+  }
+}
+
+spec fn Choice.is_real(self, paper: Color, owned: [Paint]) -> Bool {
+  @under < owned.size and @over < owned.size and @trial.is_real(paper, owned[@under], owned[@over])
+}
+
+spec fn Choice.is_for(self, one: Int, other: Int) -> Bool {
+  (@under == one and @over == other) or (@under == other and @over == one)
+}
+
+// Whether they're every strength of one paint under every strength of another.
+spec fn are_exhaustive(
+  choices: [Choice],
+  paper: Color,
+  owned: [Paint],
+  under: Size,
+  over: Size,
+) -> Bool {
+  choices.size == 100 * 100 and every at, choice in choices {
+    choice.under == under
+      and choice.over == over
+      and choice.is_real(paper, owned)
+      and choice.trial.first == at / 100 + 1
+      and choice.trial.second == at % 100 + 1
+  }
+}
+
+spec fn Trial.holds_off(self, paper: Color, under: Paint, over: Paint, wanted: Oklab) -> Bool {
+  is_unbeaten(@look, @first + @second, paper, under, over, wanted)
+}
+
+spec fn Choice.is_best_of_its_pair(self, paper: Color, owned: [Paint], wanted: Oklab) -> Bool {
+  @is_real(paper, owned)
+    and @trial.holds_off(paper, owned[@under], owned[@over], wanted)
+    and @trial.holds_off(paper, owned[@over], owned[@under], wanted)
+}
+
+proof fn best_tried_is_unbeaten(
+  best: Trial,
+  tried: [Choice],
+  paper: Color,
+  owned: [Paint],
+  under: Size,
+  over: Size,
+  wanted: Oklab,
+) {
+  require under < owned.size and over < owned.size
+  require are_exhaustive(tried, paper, owned, under, over)
+  require every choice in tried { best.rank(wanted) <= choice.trial.rank(wanted) }
+  claim best.holds_off(paper, owned[under], owned[over], wanted)
+
+  prove every first: Strength, second: Strength {
+    look_of(
+      paper,
+      Coat { paint: owned[under], strength: first },
+      Coat { paint: owned[over], strength: second },
+    ) is some(rival) and best.rank(wanted) <= (rival.squared_distance(wanted), first + second)
+  } by {
+    trial = tried[100 * (first - 1) + second - 1].trial
+    prove trial.first == first and trial.second == second
+  }
+}
+
+// Whether it lists each pair of positions once, with the lower first, up to but not including the
+// pair of `one` and `other`.
+spec fn are_pairs_before(pairs: [(Size, Size)], one: Int, other: Int, count: Int) -> Bool {
+  (every pair in pairs { pair.0 <= pair.1 < count and (pair.0, pair.1) < (one, other) })
+    and (every low in 0..count {
+      every high in low..count {
+        if (low, high) < (one, other) {
+          any pair in pairs { pair.0 == low and pair.1 == high }
+        }
+      }
+    })
+    and every later in 0..pairs.size {
+      every earlier in 0..later { pairs[earlier] != pairs[later] }
+    }
+}
+
+spec fn are_different_pairs(choices: [Choice]) -> Bool {
+  every one in 0..choices.size {
+    every other in 0..choices.size {
+      if one != other {
+        not choices[one].is_for(choices[other].under, choices[other].over)
+      }
+    }
+  }
+}
+
+// Whether each of the few is among `all`, and only the ones before it can rank better.
+spec fn are_closest_of(few: [Choice], all: [Choice], wanted: Oklab) -> Bool {
+  every place, choice in few {
+    all.has(choice) and every rival in all {
+      few[..place].has(rival) or choice.trial.rank(wanted) <= rival.trial.rank(wanted)
+    }
+  }
+}
+
+// What `suggest` claims of recipes, said of the choices that they're made from.
+spec fn are_winners(choices: [Choice], paper: Color, owned: [Paint], wanted: Oklab) -> Bool {
+  choices.size == min(owned.size * (owned.size + 1) / 2, 3)
+    and are_different_pairs(choices)
+    and every place, choice in choices {
+      choice.is_real(paper, owned) and every under in 0..owned.size {
+        every over in 0..owned.size {
+          choice.trial.holds_off(paper, owned[under], owned[over], wanted)
+            or any earlier in 0..place { choices[earlier].is_for(under, over) }
+        }
+      }
+    }
+}
+
+proof fn better_is_unbeaten_too(
+  better: Trial,
+  worse: Trial,
+  paper: Color,
+  under: Paint,
+  over: Paint,
+  wanted: Oklab,
+) {
+  claim if better.rank(wanted) <= worse.rank(wanted)
+      and worse.holds_off(paper, under, over, wanted) {
+    better.holds_off(paper, under, over, wanted)
+  }
+}
+
+proof fn closest_of_every_pair_win(
+  few: [Choice],
+  all: [Choice],
+  pairs: [(Size, Size)],
+  paper: Color,
+  owned: [Paint],
+  wanted: Oklab,
+) {
+  require are_pairs_before(pairs, owned.size, 0, owned.size) and all.size == pairs.size
+  require every at, rival in all {
+    rival.is_for(pairs[at].0, pairs[at].1) and rival.is_best_of_its_pair(paper, owned, wanted)
+  }
+
+  require few.size == min(owned.size * (owned.size + 1) / 2, 3)
+  require are_different_pairs(few) and are_closest_of(few, all, wanted)
+  claim are_winners(few, paper, owned, wanted)
+
+  prove every place, choice in few {
+    every under in 0..owned.size {
+      every over in 0..owned.size {
+        choice.trial.holds_off(paper, owned[under], owned[over], wanted)
+          or any earlier in 0..place { few[earlier].is_for(under, over) }
+      }
+    }
+  } by {
+    (low, high) = (min(under, over), max(under, over))
+    prove any pair in pairs { pair.0 == low and pair.1 == high }
+    if pairs.find_where(pair => pair.0 == low and pair.1 == high) is some(at) {
+      prove all[at].is_for(under, over)
+        and all[at].trial.holds_off(paper, owned[under], owned[over], wanted)
+      better_is_unbeaten_too(choice.trial, all[at].trial, paper, owned[under], owned[over], wanted)
+    }
+  }
+}
+
+// Whether each recipe has its choice's paints and strengths.
+spec fn follow(recipes: [Recipe], choices: [Choice], owned: [Paint]) -> Bool {
+  recipes.size == choices.size and every at, choice in choices {
+    owned.get(choice.under) == some(recipes[at].first.paint)
+      and owned.get(choice.over) == some(recipes[at].second.paint)
+      and recipes[at].first.strength == choice.trial.first
+      and recipes[at].second.strength == choice.trial.second
+  }
+}
+
+proof fn winners_make_the_closest_recipes(
+  recipes: [Recipe],
+  choices: [Choice],
+  paper: Color,
+  owned: [Paint],
+  wanted: Oklab,
+) {
+  require are_winners(choices, paper, owned, wanted) and follow(recipes, choices, owned)
+  claim are_closest(recipes, paper, owned, wanted)
+  claim if has_no_repeats(owned) { use_different_pairs(recipes) }
+
+  prove every at, recipe in recipes {
+    look_of(paper, recipe.first, recipe.second) == some(choices[at].trial.look)
+  }
+
+  prove every at, choice in choices {
+    every one in 0..owned.size {
+      every other in 0..owned.size {
+        if choice.is_for(one, other) { recipes[at].is_made_of(owned[one], owned[other]) }
+      }
+    }
+  }
+}
