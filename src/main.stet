@@ -19,8 +19,20 @@ Options is cli.Cli { sheet as "SHEET", folder as "FOLDER" }
 
 data WouldOverwriteSheet {}
 
+// All that the program does to files goes through `run`, whose claims say what that may be.
+claim never uses files except [run]
+
 fn run(sheet_path: Path, folder: Path) {
-  sheet = reading.read_sheet(io.read_text(sheet_path))
+  claim never uses files except [files.read, io.make_folders, io.save]
+
+  // Nothing is made or saved until the whole sheet has been read without a mistake.
+  claim before io.make_folders(_, _) { reading.read_sheet returned _ }
+  claim before io.save(_, _, _) { reading.read_sheet returned _ }
+
+  // A file is only saved once it has been found not to be the sheet.
+  claim before io.save(path, _, _) { io.is_same_file(sheet_path, path) returned false }
+
+  sheet = reading.read_sheet(reading.text_of(io.read(sheet_path)))
   painting_path: Path = "{folder}/painting.ppm"
   swatches_path: Path = "{folder}/swatches.svg"
   io.make_folders(folder)

@@ -78,3 +78,36 @@ test "recipes are printed, and saved as swatches" with scenarios {
     expect (read_file("out/swatches.svg") else "").contains("misses by 100.0")
   })
 }
+
+test "a line in another encoding is reported like any mistake" with scenarios {
+  with_tool(() => {
+    latin_e_acute: [u8; 1] = [0xe9]
+    write_file("study.txt", concat([study, "\r\n\ntarget caf", latin_e_acute, " tan\n"]))
+    expect run_command("study.txt out") == refusal(1, "line 6: this line isn't UTF-8 text")
+    expect read_file_bytes("out/painting.ppm") is none
+  })
+}
+
+test "a mistake on any line is reported with that line, and nothing is saved" with scenarios {
+  with_tool(() => {
+    var lines = "// A study\n\n{study}\ntarget rose pink".lines().map(line => Text(line))
+    at = each(2..7)
+    lines[at] += " oops"
+    write_file("study.txt", lines.join(each("\n", "\r\n")))
+    outcome = run_command("study.txt out")
+    expect outcome.exit_code == 1 and outcome.stdout == ""
+    expect outcome.stderr.starts_with("watercolor: line {at + 1}: expected")
+    expect read_file_bytes("out/painting.ppm") is none and read_file("out/swatches.svg") is none
+  })
+}
+
+test "both pictures are replaced, even by a sheet with no washes or targets" with scenarios {
+  with_tool(() => {
+    write_file("out/painting.ppm", "yesterday's")
+    write_file("out/swatches.svg", "yesterday's")
+    write_file("study.txt", "paper 1 1 #414243")
+    expect run_command("study.txt out") == CommandResult {}
+    expect read_file("out/painting.ppm") == "P6\n1 1\n255\nABC"
+    expect (read_file("out/swatches.svg") else "").contains("the sheet has no targets")
+  })
+}

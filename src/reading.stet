@@ -110,6 +110,15 @@ fn read_line(text: Str, edit so_far: Sheet?) {
   }
 }
 
+// A sheet that an editor saved in another encoding is a mistake like any other, and has its line.
+pub fn text_of(file: [u8]) -> Str {
+  file.utf8() else {
+    index = file.split('\n').list().find_where(line => line.utf8() is none)
+      else panic("lines of UTF-8 join into UTF-8")
+    fail Mistake { line: index + 1, message: "this line isn't UTF-8 text" }
+  }
+}
+
 pub fn read_sheet(text: Str) -> Sheet {
   var so_far: Sheet? = none
 

@@ -11,11 +11,17 @@ END
 "$PROGRAM" study.txt out
 printf 'P6\n2 1\n255\nABCABC' | cmp - out/painting.ppm
 
-# A link from the picture's name to the sheet mustn't lead the program to overwrite the sheet.
-mkdir linked
-cp study.txt linked/study.txt
-ln -s study.txt linked/painting.ppm
-code=0
-"$PROGRAM" linked/study.txt linked 2> err || code=$?
-[ "$code" = 2 ]
-cmp study.txt linked/study.txt
+# A link from a picture's name to the sheet mustn't lead the program to overwrite the sheet.
+for picture in painting.ppm swatches.svg; do
+  for link in 'ln -s' ln; do
+    rm -rf linked
+    mkdir linked
+    cp study.txt linked/study.txt
+    (cd linked && $link study.txt $picture)
+    code=0
+    "$PROGRAM" linked/study.txt linked 2> err || code=$?
+    [ "$code" = 2 ]
+    grep -q 'a picture would overwrite the sheet' err
+    cmp study.txt linked/study.txt
+  done
+done
