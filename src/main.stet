@@ -32,6 +32,19 @@ fn run(sheet_path: Path, folder: Path) {
   // A file is only saved once it has been found not to be the sheet.
   claim before io.save(path, _, _) { io.is_same_file(sheet_path, path) returned false }
 
+  // A run that succeeds has saved and printed what the other claims are about, from that sheet.
+  claim if succeeds {
+    any reading.read_sheet(_) returned parsed {
+      any io.save(_, file, _) returned _ { file == painting.paint(parsed).ppm() }
+    }
+  }
+
+  claim if succeeds {
+    any reading.read_sheet(_) returned parsed {
+      io.printed() == report.report(recipes.suggest(parsed)).bytes
+    }
+  }
+
   sheet = reading.read_sheet(reading.text_of(io.read(sheet_path)))
   painting_path: Path = "{folder}/painting.ppm"
   swatches_path: Path = "{folder}/swatches.svg"

@@ -111,3 +111,11 @@ test "both pictures are replaced, even by a sheet with no washes or targets" wit
     expect (read_file("out/swatches.svg") else "").contains("the sheet has no targets")
   })
 }
+
+test "the swatches are drawn on the sheet's paper" with scenarios {
+  with_tool(() => {
+    write_file("study.txt", study + "\ntarget rose pink")
+    expect run_command("study.txt out").exit_code == 0
+    expect (read_file("out/swatches.svg") else "").contains("height='116' fill='#fdf8ee'")
+  })
+}

@@ -29,7 +29,27 @@ pub fn outcome(recipe: Recipe) -> Text {
   "{hex(recipe.color)} misses by {recipe.miss / 10}.{recipe.miss % 10} ({verdict(recipe.miss)})"
 }
 
+// The miss is spelled out here apart from `outcome`, so that the claim says which number is shown.
+spec fn line_for(recipe: Recipe) -> [u8] {
+  miss = signed_decimal(recipe.miss / 10) + "." + signed_decimal(recipe.miss % 10)
+  "  {steps(recipe)}: {hex(recipe.color)} misses by ".bytes
+    + miss
+    + " ({verdict(recipe.miss)})\n".bytes
+}
+
+spec fn section_for(suggestion: Suggestion) -> [u8] {
+  "{heading(suggestion)}\n".bytes
+    + if suggestion.recipes.is_empty() {
+      "  {no_recipe}\n".bytes
+    } else {
+      suggestion.recipes.flat_map(recipe => line_for(recipe))
+    }
+}
+
 pub fn report(suggestions: [Suggestion]) -> Text {
+  // Every recipe is listed under its target, with its miss.
+  claim result.bytes == suggestions.flat_map(suggestion => section_for(suggestion))
+
   var text = ""
   for suggestion in suggestions {
     text.add("{heading(suggestion)}\n")

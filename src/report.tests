@@ -1,3 +1,4 @@
+import ./difference
 import ./reading
 
 fn report_of(entries: Str) -> Text {
@@ -54,4 +55,32 @@ test "the example gives the recipes that the README begins to show" {
       malachite 44, then madder 2: #77bea5 misses by 8.1 (clearly different)
 
     """
+}
+
+// Works only from the printed words, as she would, so it checks the names and colors in them too.
+test "following a printed recipe gives its printed color and miss" (
+  paper: [u8; 3],
+  wanted: [u8; 3],
+) {
+  study = reading.read_sheet("""
+    paper 1 1 rgb({paper[0]},{paper[1]},{paper[2]})
+    paint lapis over-white #2440a8 over-black #0a1238
+    paint chalk over-white #fffff0 over-black #d0d0c0
+    target wanted rgb({wanted[0]},{wanted[1]},{wanted[2]})
+    """)
+  printed = report(recipes.suggest(study)).replace(",", "").replace(":", "")
+  lines = printed.lines()
+  expect lines.size == 4
+  for line in lines[1..] {
+    [under, first, "then", over, second, color, "misses", "by", miss, ..] =
+      line.words().list() else panic("'{line}' isn't a recipe")
+    coats = [(under, first), (over, second)].map(((name, strength)) => recipes.Coat {
+      paint: study.paints.first_where(paint => paint.name == name) else panic("no such paint"),
+      strength: strength.to_int() else panic("no strength"),
+    })
+
+    made = recipes.color_on(study.paper.color, coats)
+    expect colors.parse(color) == made
+    expect miss == (F64(difference.tenths_apart(made, study.targets[0].color)) / 10).to_fixed(1)
+  }
 }

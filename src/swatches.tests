@@ -20,6 +20,11 @@ test "every recipe is drawn in its own color beside its target, with its miss" {
   for at, recipe in all_recipes {
     expect cards[at].contains("height='46' fill='{hex(recipe.color)}'")
     expect cards[at].contains("height='40' fill='{hex(recipe.target)}'")
+    expect cards[at].contains("height='116' fill='#fbf7ec'")
+    for coat in [recipe.first, recipe.second] {
+      expect cards[at].contains("height='56' fill='{hex(color_on(cream, [coat]))}'")
+    }
+
     expect cards[at].contains(report.steps(recipe))
     expect cards[at].contains("misses by {(F64(recipe.miss) / 10).to_fixed(1)} ")
   }
@@ -37,4 +42,26 @@ test "the picture says why it has no swatches" {
   expect svg([], cream).contains("the sheet has no targets")
   unmixable = recipes.suggest(reading.read_sheet("paper 1 1 white\ntarget rose pink"))
   expect svg(unmixable, cream).contains("no recipe")
+}
+
+// A recipe that lay past the picture's edge, or under another, would hide its miss.
+test "every miss has its own place inside the picture" {
+  picture = svg(suggestions_for("target a tan\ntarget b teal\ntarget c plum"), cream)
+  (width, height) = (number_after(picture, "width=\""), number_after(picture, "height=\""))
+  var places = List<(Int, Int)>()
+  for element in picture.split_text("<text") {
+    if not element.contains("misses by") { continue }
+
+    (x, y) = (number_after(element, "x='"), number_after(element, "y='"))
+    expect 0 <= x <= width - 280 and 0 <= y <= height
+    expect places.all(((left, top)) => (x - left).abs() >= 280 or (y - top).abs() >= 170)
+    places.push((x, y))
+  }
+
+  expect places.size == 9
+}
+
+fn number_after(text: Str, prefix: Str) -> Int {
+  rest = text.cut_text(prefix).1 else panic("there's no {prefix}")
+  rest[..rest.skip(0, ascii_set("-0123456789"))].to_int() else panic("there's no number")
 }
