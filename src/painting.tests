@@ -278,3 +278,21 @@ test "the picture shows as much pigment as was poured, even where it heaps up" {
   poured = pouring.pour(study.washes[0], Surface(study), pattern: 0).sum(cell => F64(cell.grains))
   expect (seen / poured).is_near(1, 0.001)
 }
+
+test "the paper's tooth sets how coarse the grain is in the picture" {
+  roughness = [3, 6, 12, 24].map(tooth => {
+    reds = painted(
+      "80 80 white tooth {tooth}",
+      "paint grit over-white #246 over-black black granulation 100\nwash grit 30 circle 0,0 999",
+    ).pixels.map(color => Int(color.red()))
+    reds.chunks(2).list().sum(pair => (pair[0] - pair[1]).abs())
+  })
+
+  for at in 1..4 { expect 3 * roughness[at] < 2 * roughness[at - 1] }
+}
+
+test "a soft wash dries with a rim around a reserve" {
+  entries = "wash lapis 30 soft 20 rectangle -99,-99 999,999\nreserve rectangle -99,-99 999,20"
+  reds = painted("300 80 white", entries).row_reds()
+  expect reds[21] < reds[70] - 15
+}

@@ -62,3 +62,8 @@ test "the longest side tells a center that's on it from one that's just off it" 
   near_side = polygon([vec2(-1_000_000, -999_999), vec2(1_000_000, 999_999), vec2(999_999, 0)])
   expect not near_side.covers(vec2(0.5, 0.5)) and near_side.covers(vec2(-0.5, -0.5))
 }
+
+test "a part that an outline encloses twice is outside it" {
+  star = polygon([vec2(0, -10), vec2(6, 8), vec2(-10, -3), vec2(10, -3), vec2(-6, 8)])
+  expect star.covers(vec2(0, -6)) and not star.covers(vec2(0, 0))
+}

@@ -12,7 +12,7 @@ pub type Side = Int where 1 <= it <= max_side
 // As a strength, 100 is the paint as it was recorded and 0 is clear water.
 pub type Percent = Int where 0 <= it <= 100
 
-// The distance between the paper's bumps, in pixels.
+// How coarse the paper is, in pixels. Its bumps are a little wider than this.
 pub type Tooth = Int where 1 <= it <= max_side
 
 pub const default_tooth = 3

@@ -1,0 +1,64 @@
+import ./reading
+
+// The cells of a wash, which can be followed by other entries, on paper that's 100 pixels square.
+fn poured(wash: Str, pattern: Int = 0) -> List<Cell> {
+  study = reading.read_sheet(
+    "paper 100 100 white\npaint ink over-white navy over-black black\nwash ink {wash}"
+  )
+  pour(study.washes[0], Surface(study), pattern)
+}
+
+test "each pixel well inside a wash is poured ten grains for each percent of strength" {
+  strength = each(1, 37, 100)
+  expect poured("{strength} circle 0,0 999").map(cell => Int(cell.grains))
+    == List.filled(10_000, 10 * strength)
+}
+
+test "a graded wash is poured evenly from its top to its bottom" {
+  cells = poured("80 to 20 rectangle -99,-50 199,150")
+  expect cells.size == 10_000
+  for cell in cells {
+    down = (F64(cell.pixel / 100) + 50.5) / 200
+    expect F64(cell.grains).is_near(800 - 600 * down, 0.51)
+  }
+}
+
+type Pattern = Int where 0 <= it <= 1000
+
+// How far from a circle's edge the farthest pixel is that isn't painted as the circle itself says.
+fn farthest_stray(pattern: Pattern) -> F64 {
+  var grains = List.filled(10_000, 0), farthest = 0.0
+  for cell in poured("100 circle 50,50 40", pattern) { grains[cell.pixel] = cell.grains }
+  for pixel, amount in grains {
+    depth = 40 - vec2(F64(pixel % 100) - 49.5, F64(pixel / 100) - 49.5).length()
+    if amount != if depth > 0 { 1000 } else { 0 } { farthest = max(farthest, depth.abs()) }
+  }
+
+  farthest
+}
+
+// An edge that didn't wander would stray by at most 1.2, from fraying and partly covered pixels.
+test "a wash's edge wanders, but only by a few pixels" (pattern: Pattern) {
+  expect 1.2 < farthest_stray(pattern) < 4.1
+}
+
+expect farthest_stray(595) > 1.2  // This pattern happens to wander very little.
+
+// `pour` only visits the pixels near a shape, which mustn't cut the wash short.
+test "no pixel that the brush reaches is left out" (pattern: Pattern, is_soft: Bool) {
+  study = reading.read_sheet("""
+    paper 70 60 white
+    paint ink over-white navy over-black black
+    wash ink 100 {if is_soft { "soft 12" } else { "" }} {each("rectangle 20,18 50,40", "stroke 9 20,20 50,40")}
+    """)
+  surface = Surface(study)
+  brush = Brush { wash: study.washes[0], surface, pattern }
+  expect pour(study.washes[0], surface, pattern) == brush.pour_row(0, 70 * 60)
+}
+
+test "each wash wanders and pools in its own way, and the same way each time" {
+  (one, other) = (poured("50 circle 50,50 40", 0), poured("50 circle 50,50 40", 1))
+  expect one == poured("50 circle 50,50 40", 0)
+  expect one.map(cell => cell.pixel) != other.map(cell => cell.pixel)
+  expect poured("50 circle 0,0 999", 0) != poured("50 circle 0,0 999", 1)
+}
