@@ -296,3 +296,21 @@ test "a soft wash dries with a rim around a reserve" {
   reds = painted("300 80 white", entries).row_reds()
   expect reds[21] < reds[70] - 15
 }
+
+test "a blob and a stroke are reserved along with the other shapes" {
+  picture = painted(
+    "60 40 #fdf8ee",
+    """
+      reserve circle 5,5 3
+      reserve blob 20,5 35,5 35,20 20,20
+      wash lapis 100 circle 0,0 999
+      reserve stroke 6 5,32 55,32
+      """,
+  )
+  expect [(5, 5), (27, 12), (27, 3), (30, 29), (30, 34), (8, 31)].all(
+    ((x, y)) => picture.at(x, y) == cream
+  )
+  expect [(27, 2), (18, 3), (30, 28), (30, 35), (8, 29), (57, 32)].all(
+    ((x, y)) => picture.at(x, y) != cream
+  )
+}

@@ -85,3 +85,52 @@ test "targets and unowned paints are read" {
   expect complaint("paint x over-white red over-black black unownd")
     == "expected the end of the line, but found 'unownd'"
 }
+
+type Line =
+  | paint(Bool)
+  | wash(u8, sheet.Percent, sheet.Percent, u8)
+  | reserve(i8, i8)
+  | target(u8)
+  | comment
+
+// The claims start from a Sheet, so they'd all still hold if reading dropped or changed an entry.
+test "every entry is kept as it was written, in any order and number" (lines: List<Line>) {
+  var text = Text(start), expected = read_sheet(start)
+  for at, line in lines {
+    match line {
+      :paint(is_owned) => {
+        text.add(
+          "paint p{at} over-white #f0e0d0 over-black #102030 {if is_owned { "" } else { "unowned" }}"
+        )
+        (over_white, over_black) = (colors.rgb(0xf0, 0xe0, 0xd0), colors.rgb(0x10, 0x20, 0x30))
+        expected.paints.push(Paint { name: "p{at}", over_white, over_black, is_owned })
+      }
+      :wash(which, strength, bottom_strength, softness) => {
+        paint = expected.paints[Int(which) % expected.paints.size]
+        soft = if softness == 0 { "" } else { "soft {softness}" }
+        text.add("wash {paint.name} {strength} to {bottom_strength} {soft} circle 1,2 3")
+        shape = shapes.ellipse(vec2(1, 2), vec2(3, 3))
+        expected.washes.push(Wash { paint, strength, bottom_strength, softness, shape })
+      }
+      :reserve(x, y) => {
+        text.add("reserve ellipse {x},{y} 4 5")
+        expected.reserves.push(shapes.ellipse(vec2(F64(x), F64(y)), vec2(4, 5)))
+      }
+      :target(red) => {
+        text.add("target same rgb({red},1,2)")
+        expected.targets.push(Target { name: "same", color: colors.rgb(red, 1, 2) })
+      }
+      :comment => text.add("// reserve circle 1,1 1")
+    }
+
+    text.add("\n")
+  }
+
+  expect read_sheet(text) == expected
+}
+
+test "granulation and ownership can both be given" {
+  paint =
+    read_sheet(start + "paint x over-white red over-black black granulation 40 unowned").paints[1]
+  expect paint.granulation == 40 and not paint.is_owned
+}

@@ -1,3 +1,4 @@
+import codec
 import ./painting
 import ./reading
 
@@ -88,4 +89,23 @@ test "painting a recipe gives about the color that it promised" {
     u8(pixels.sum(color => Int(color.blue())) / pixels.size),
   )
   expect difference.tenths_apart(average, best.color) <= 10
+}
+
+// One pixel has nowhere for its grains to move to, so it shows the paint without any texture.
+test "any paint at full strength looks as it was written, in a swatch and in a painting" (
+  one: [u8; 3],
+  other: [u8; 3],
+  granulation: sheet.Percent,
+) {
+  light = List.filled_by(3, at => max(one[at], other[at]))
+  dark = List.filled_by(3, at => min(one[at], other[at]))
+  (paper, levels) = each(("white", light), ("black", dark))
+  study = reading.read_sheet("""
+    paper 1 1 {paper}
+    paint mine over-white #{codec.hex(light)} over-black #{codec.hex(dark)} granulation {granulation}
+    wash mine 100 circle 0,0 99
+    """)
+  recorded = colors.rgb(levels[0], levels[1], levels[2])
+  expect color_on(study.paper.color, [Coat { paint: study.paints[0], strength: 100 }]) == recorded
+  expect painting.paint(study).pixels == [recorded]
 }

@@ -25,3 +25,20 @@ for picture in painting.ppm swatches.svg; do
     cmp study.txt linked/study.txt
   done
 done
+
+# The work is spread over the cores, and the same sheet still has to give the same pictures.
+cat > twice.txt <<END
+paper 400 300 ivory
+paint lapis over-white #2440a8 over-black #0a1238 granulation 60
+paint weld over-white #f7cf27 over-black #3a3008
+wash weld 60 soft 20 circle 150,150 120
+wash lapis 50 to 5 blob 180,40 380,90 300,280
+reserve stroke 12 100,250 200,130 320,90
+target moss #7a8f45
+END
+for run in first second; do
+  "$PROGRAM" twice.txt $run > $run.txt
+done
+cmp first.txt second.txt
+cmp first/painting.ppm second/painting.ppm
+cmp first/swatches.svg second/swatches.svg
