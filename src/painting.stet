@@ -53,7 +53,6 @@ fn glaze(edit canvas: List<Reflectance?>, paper: Paper, deposit: Deposit) {
   most = deposit.settled.max() else 0
   layers = List.filled_by(most + 1, grains => fitted.layer(F64(grains) / F64(full_strength_grains)))
   for at, cell in deposit.cells {
-    invariant canvas.size == (old canvas).size
     invariant every pixel, light in canvas {
       if any done in deposit.cells[..at] { done.pixel == pixel } {
         identical(light, glazed(pixel, (old canvas)[pixel], paper, deposit))
@@ -100,14 +99,6 @@ pub fn paint(sheet: Sheet) -> Painting {
   var canvas = List<Reflectance?>.filled(sheet.paper.pixel_count(), none)
   spec var deposits: List<Deposit> = []
   for order, wash in sheet.washes {
-    invariant deposits.size == order and canvas.size == sheet.paper.pixel_count()
-    invariant every done, laid in deposits {
-      laid.paint == sheet.washes[done].paint
-        and laid.cells == pouring.pour(sheet.washes[done], surface, pattern: done)
-        and laid.settled == settling.settle(laid.cells)
-    }
-
-    invariant every laid in deposits { keeps_every_grain(laid) }
     invariant every pixel, light in canvas {
       identical(light, light_under(deposits, sheet.paper, pixel))
     }

@@ -151,7 +151,6 @@ pub fn pour(wash: Wash, surface: Surface, pattern: Int) -> List<Cell> {
 
   var cells = List<Cell>()
   for at, row in rows {
-    invariant is_in_order(cells)
     invariant every cell in cells { cell.pixel < (top + at) * paper.width }
 
     cells.extend(row)

@@ -74,9 +74,6 @@ fn trials_of(paper: Color, first: Paint, second: Paint) -> List<Trial> {
 
     ground = layer_of(first, strength).over(bare)
     for at, glaze in glazes {
-      invariant trials.size == 100 * (strength - 1) + at
-      invariant are_in_turn(trials, paper, first, second)
-
       look = Oklab(pigment.color_of(glaze.over(ground)))
       trial = Trial { first: strength, second: at + 1, look }
       prove trial.is_real(paper, first, second)
@@ -139,10 +136,8 @@ fn pairs_of(count: Size) -> List<(Size, Size)> {
   var pairs = List<(Size, Size)>()
   for one in 0..count {
     invariant 2 * pairs.size == one * (2 * count - one + 1)
-    invariant are_pairs_before(pairs, one, 0, count)
 
     for other in one..count {
-      invariant 2 * pairs.size == one * (2 * count - one + 1) + 2 * (other - one)
       invariant are_pairs_before(pairs, one, other, count)
 
       pairs.push((one, other))
