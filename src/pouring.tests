@@ -46,10 +46,11 @@ expect farthest_stray(595) > 1.2  // This pattern happens to wander very little.
 
 // `pour` only visits the pixels near a shape, which mustn't cut the wash short.
 test "no pixel that the brush reaches is left out" (pattern: Pattern, is_soft: Bool) {
+  shape = each("rectangle 20,18 50,40", "stroke 9 20,20 50,40", "ellipse 35,30 17 1")
   study = reading.read_sheet("""
     paper 70 60 white
     paint ink over-white navy over-black black
-    wash ink 100 {if is_soft { "soft 12" } else { "" }} {each("rectangle 20,18 50,40", "stroke 9 20,20 50,40")}
+    wash ink 100 {if is_soft { "soft 12" } else { "" }} {shape}
     """)
   surface = Surface(study)
   brush = Brush { wash: study.washes[0], surface, pattern }

@@ -26,7 +26,7 @@ test "each shape is read" {
   (text, depth) = each(
     ("rectangle 0,0 20,30", 10.0),
     ("circle 10,13 4", 1.0),
-    ("ellipse 10,4 2 9", 3.0),
+    ("ellipse 10,4 20 9", 3.0),
     ("polygon 0,8 90,8 0,90", 2.0),
     ("blob 10,10 50,10 30,40", 0.0),
     ("stroke 6 0,10 20,10", 3.0),

@@ -108,7 +108,11 @@ fn Ellipse.depth(self, point: Point) -> F64 {
   scaled = (point - @center) / @radii
   reach = scaled.length()
   if reach == 0 { return min(@radii.x, @radii.y) }
-  reach * (1 - reach) / (scaled / @radii).length()
+  estimate = reach * (1 - reach) / (scaled / @radii).length()
+
+  // For a narrow ellipse that's far too deep along its middle and beside its tips. No point can be
+  // deeper in an ellipse than in the rectangle around it.
+  min(estimate, min(@radii.x - (point.x - @center.x).abs(), @radii.y - (point.y - @center.y).abs()))
 }
 
 // Rounding can put a point that's on a slanted side up to about 1e-9 to either side of it. With

@@ -67,3 +67,9 @@ test "a part that an outline encloses twice is outside it" {
   star = polygon([vec2(0, -10), vec2(6, 8), vec2(-10, -3), vec2(10, -3), vec2(-6, 8)])
   expect star.covers(vec2(0, -6)) and not star.covers(vec2(0, 0))
 }
+
+test "a narrow ellipse is no deeper than it's narrow, and doesn't reach past its tips" {
+  sliver = ellipse(vec2(0, 0), vec2(250, 12))
+  expect sliver.depth(vec2(100, 0)) <= 12
+  expect sliver.depth(vec2(280, 10)).is_near(-31.6, 2)
+}
