@@ -314,3 +314,8 @@ test "a blob and a stroke are reserved along with the other shapes" {
     ((x, y)) => picture.at(x, y) != cream
   )
 }
+
+test "more granulation gives more speckle" {
+  speckles = [0, 25, 50, 75, 100].map(granulation => speckle(granulation))
+  for at in 1..5 { expect speckles[at] > speckles[at - 1] + 5 }
+}

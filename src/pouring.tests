@@ -63,3 +63,9 @@ test "each wash wanders and pools in its own way, and the same way each time" {
   expect one.map(cell => cell.pixel) != other.map(cell => cell.pixel)
   expect poured("50 circle 0,0 999", 0) != poured("50 circle 0,0 999", 1)
 }
+
+test "the band behind a rim gives up what the rim gains, so the middle keeps its strength" {
+  pulls = List.filled_by(2400, at => edge_pull((F64(at) + 0.5) / 100))
+  expect (pulls.sum() / 2400).is_near(1, 0.001)
+  expect edge_pull(999).is_near(1, 0.001)
+}
