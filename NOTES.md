@@ -6,6 +6,8 @@ The spec is a short brief. These are the readings that were chosen, for the owne
 - **What is a strength?** A percentage of the paint as she recorded it, so she should record each paint at its fullest. To go darker, she lays a second wash.
 - **What are "white" and "black"?** Pure #ffffff and #000000, and not the color of the sheet's paper.
 - **May a recipe use one paint twice?** Yes. It's still two washes, and she may own only one paint.
+- **Does clear water count as a wash in rule 5?** No, a recipe's strengths start at 1. So for a target that's the paper's own color, or nearly, she's given two faint washes, though one or none would come closer.
+- **How exact is the distance in rules 4 and 5?** Each color is first placed in Oklab to a thousandth of a point. So a miss can be up to 0.002 less than the unrounded distance.
 
 ## Rules that must always hold
 1. What I reserve as bare paper stays exactly the paper's color.
@@ -23,6 +25,7 @@ The spec is a short brief. These are the readings that were chosen, for the owne
 - A wash dries with a rim around a reserve, even if it's soft, and with none where it runs off the paper.
 - Where an outline crosses itself, a part that it encloses twice is outside it.
 - A paint that's lighter over black than over white, in red, green or blue, is refused, since the model has no such paint.
+- A sheet is UTF-8 text. The first line that isn't is reported as a mistake.
 - Coordinates and lengths go up to a million, so a shape may run far off the paper.
 - A recipe's strengths are whole numbers from 1 to 100. Of two equally close recipes, the one whose strengths add up to less wins.
 - A recipe's color and its swatch are for even washes on the sheet's paper, without grain or rims.
