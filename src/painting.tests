@@ -319,3 +319,15 @@ test "more granulation gives more speckle" {
   speckles = [0, 25, 50, 75, 100].map(granulation => speckle(granulation))
   for at in 1..5 { expect speckles[at] > speckles[at - 1] + 5 }
 }
+
+test "a stroke ends at its last point, even if the one before is close by" {
+  picture = painted("800 40 #fdf8ee", "wash lapis 50 stroke 16 40,20 700,20 720,20")
+  expect picture.at(700, 20) != cream
+  expect picture.at(740, 20) == cream
+}
+
+test "a blob has a round end, and no horns, where its points are close together" {
+  picture = painted("700 140 #fdf8ee", "wash lapis 50 blob 60,20 600,20 610,35 600,50 60,120")
+  expect picture.at(600, 35) != cream
+  for y in 0..140 { expect picture.at(622, y) == cream }
+}
