@@ -73,3 +73,50 @@ test "a narrow ellipse is no deeper than it's narrow, and doesn't reach past its
   expect sliver.depth(vec2(100, 0)) <= 12
   expect sliver.depth(vec2(280, 10)).is_near(-31.6, 2)
 }
+
+// The places that an outline, or the middle of a stroke, goes through from its start to its end.
+fn Shape.path(self) -> List<Point> {
+  match @form {
+    :outline(corners) => corners + [corners[0]]
+    :stroke(dabs) => dabs.map(dab => dab.center)
+    :ellipse(_) => panic("an ellipse has no path")
+  }
+}
+
+type Doublings = Int where 0 <= it <= 6
+
+// Neighboring points may be the same, a pixel apart or thousands apart.
+fn unevenly_spaced(steps: [(i8, i8, Doublings)]) -> List<Point> {
+  var points: List<Point> = [vec2(0, 0)]
+  for (across, down, doublings) in steps {
+    points.push(points[points.size - 1] + point_at((across, down)) * F64(2.pow(doublings)))
+  }
+
+  points
+}
+
+// From each point to the next, the path never heads backward or swings wide, and then it ends.
+fn expect_no_detours(path: [Point], points: [Point]) {
+  var at = 0
+  expect path[0] == points[0]
+  for next in 1..points.size {
+    (start, end) = (points[next - 1], points[next])
+    way = end - start
+    while path[at] != end {
+      at += 1
+      expect (path[at] - path[at - 1]).dot(way) >= 0
+      expect (path[at] - start).cross(way).abs() <= way.length_squared() / 2
+    }
+  }
+
+  expect path[at..].all(place => place == points[points.size - 1])
+}
+
+test "a curve goes from each point to the next with no detour" (steps: [(i8, i8, Doublings); 5]) {
+  points = unevenly_spaced(steps[..each(2..=5)])
+  expect_no_detours(stroke(9, points).path(), points)
+
+  // She may or may not close a blob by writing its first point again.
+  closed = points + [points[0]]
+  expect_no_detours(blob(each(points, closed)).path(), closed)
+}
