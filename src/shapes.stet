@@ -2,6 +2,7 @@
 // painting needs. Lengths are in pixels, and y grows downward.
 import math { pi }
 import vectors { vec2 }
+import ./splines
 
 pub type Point = vectors.Vec2<F64>
 pub type Corners = List<Point> where it.size >= 3
@@ -19,9 +20,6 @@ type Form = ellipse(Ellipse) | outline(List<Point>) | stroke(List<Dab>)
 
 pub type Shape { form: Form, pub readonly bounds: Bounds }
 
-// A curve is drawn as this many straight pieces between each two of its points.
-const pieces_per_span = 8
-
 pub fn Bounds.widened(self, margin: F64) -> Bounds {
   Bounds { low: @low - vec2(margin, margin), high: @high + vec2(margin, margin) }
 }
@@ -38,15 +36,6 @@ fn bounds_around(points: [Point]) -> Bounds {
   }
 
   Bounds { low, high }
-}
-
-// Adds the Catmull-Rom curve that runs from `start` up to `end`, leaving out `end` itself.
-fn add_span(edit curve: List<Point>, before: Point, start: Point, end: Point, after: Point) {
-  for piece in 0..pieces_per_span {
-    t = F64(piece) / F64(pieces_per_span)
-    bend = (start * 2 - before - end) * (1 - t) + (end * 2 - start - after) * t
-    curve.push(start.mix(end, t) + bend * (t * (1 - t) / 2))
-  }
 }
 
 pub fn ellipse(center: Point, radii: Point) -> Shape {
@@ -67,27 +56,11 @@ pub fn rectangle(corner: Point, opposite: Point) -> Shape {
 }
 
 // A smooth closed curve through the points.
-pub fn blob(points: Corners) -> Shape {
-  count = points.size
-  var curve = List<Point>()
-  for at, point in points {
-    before = points[(at + count - 1) % count]
-    add_span(edit curve, before, point, points[(at + 1) % count], points[(at + 2) % count])
-  }
-
-  polygon(curve)
-}
+pub fn blob(points: Corners) -> Shape { polygon(splines.closed(points)) }
 
 // The mark of a round brush, which curves through the points and tapers toward both ends.
 pub fn stroke(width: F64, points: Waypoints) -> Shape {
-  last = points.size - 1
-  var curve = List<Point>()
-  for at in 0..last {
-    after = points[min(at + 2, last)]
-    add_span(edit curve, points[max(at - 1, 0)], points[at], points[at + 1], after)
-  }
-
-  curve.push(points[last])
+  curve = splines.open(points)
   dabs = List.filled_by(curve.size, at => {
     pressure = 0.2 + 0.8 * (pi * F64(at) / F64(curve.size - 1)).sin()
     Dab { center: curve[at], radius: width / 2 * pressure }

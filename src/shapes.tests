@@ -120,3 +120,9 @@ test "a curve goes from each point to the next with no detour" (steps: [(i8, i8,
   closed = points + [points[0]]
   expect_no_detours(blob(each(points, closed)).path(), closed)
 }
+
+test "writing a point twice, or closing a blob by hand, changes nothing" {
+  (a, b, c) = (vec2(0.0, 0.0), vec2(90.0, 10.0), vec2(40.0, 70.0))
+  expect blob([a, b, b, c, a]) == blob([a, b, c])
+  expect stroke(9, [a, a, b, b, c]) == stroke(9, [a, b, c])
+}
