@@ -126,3 +126,9 @@ test "writing a point twice, or closing a blob by hand, changes nothing" {
   expect blob([a, b, b, c, a]) == blob([a, b, c])
   expect stroke(9, [a, a, b, b, c]) == stroke(9, [a, b, c])
 }
+
+test "a stroke tapers at both ends, even if its points are bunched at one" {
+  mark = stroke(16, [vec2(40, 0), vec2(60, 0), vec2(80, 0), vec2(720, 0)])
+  expect mark.depth(vec2(each(60.0, 700.0), 0)) < 3
+  expect mark.depth(vec2(380, 0)) > 7.5
+}
