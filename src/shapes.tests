@@ -132,3 +132,15 @@ test "a stroke tapers at both ends, even if its points are bunched at one" {
   expect mark.depth(vec2(each(60.0, 700.0), 0)) < 3
   expect mark.depth(vec2(380, 0)) > 7.5
 }
+
+type Thousandths = Int where 0 <= it <= 1000
+
+test "points along a straight stroke don't change its mark" (stops: List<Thousandths>) {
+  end = each(vec2(1000.0, 0.0), vec2(-600.0, 800.0))
+  along = ([0] + stops.sorted() + [1000]).map(stop => end * (F64(stop) / 1000))
+  (plain, detailed) = (stroke(16, [vec2(0, 0), end]), stroke(16, along))
+  for step in -5..=105 {
+    point = end * (F64(step) / 100)
+    expect detailed.depth(point).is_near(plain.depth(point), 0.5)
+  }
+}
