@@ -23,6 +23,7 @@ The spec is a short brief. These are the readings that were chosen, for the owne
 - Bare paper is one flat color. Its texture shows only through pigment.
 - The same sheet always gives the same pictures. Inserting a wash changes how the later ones wander and pool.
 - A wash dries with a rim around a reserve, even if it's soft, and with none where it runs off the paper.
+- A stroke has its full width halfway along its length, and a fifth of that at each end.
 - In a blob or a stroke, a point that's written twice running counts once. So does a blob's first point, if it's written again at the end.
 - Where an outline crosses itself, a part that it encloses twice is outside it.
 - A paint that's lighter over black than over white, in red, green or blue, is refused, since the model has no such paint.

@@ -61,8 +61,15 @@ pub fn blob(points: Corners) -> Shape { polygon(splines.closed(points)) }
 // The mark of a round brush, which curves through the points and tapers toward both ends.
 pub fn stroke(width: F64, points: Waypoints) -> Shape {
   curve = splines.open(points)
+  var traveled: List<F64> = [0]
+  for at in 1..curve.size {
+    traveled.push(traveled[at - 1] + (curve[at] - curve[at - 1]).length())
+  }
+
+  length = traveled[curve.size - 1]
   dabs = List.filled_by(curve.size, at => {
-    pressure = 0.2 + 0.8 * (pi * F64(at) / F64(curve.size - 1)).sin()
+    // A stroke that goes nowhere is a dot of the full width.
+    pressure = if length == 0 { 1 } else { 0.2 + 0.8 * (pi * traveled[at] / length).sin() }
     Dab { center: curve[at], radius: width / 2 * pressure }
   })
 

@@ -144,3 +144,5 @@ test "points along a straight stroke don't change its mark" (stops: List<Thousan
     expect detailed.depth(point).is_near(plain.depth(point), 0.5)
   }
 }
+
+expect stroke(10, [vec2(3, 3), vec2(3, 3)]).depth(vec2(3, 7)) == 1
