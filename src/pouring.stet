@@ -48,7 +48,10 @@ fn Brush.noise(self, point: Point, size: F64, purpose: Int) -> F64 {
 // The distance to the edge that the brush really painted, which is negative outside it.
 fn Brush.depth(self, point: Point, spot: Spot) -> F64 {
   wandered = point + vec2(@noise(point, 23, 0), @noise(point, 23, 1)) * wander
-  @wash.shape.depth(wandered) + fray * F64(spot.hollow)
+
+  // Farther than this from the edge, neither its rim nor its softness shows.
+  reach = max(edge_reach, F64(@wash.softness)) + 1
+  @wash.shape.depth(wandered, reach) + fray * F64(spot.hollow)
 }
 
 // How much of a pixel is inside a hard edge, from 0 to 1.

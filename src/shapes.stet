@@ -3,6 +3,7 @@
 import math { pi }
 import vectors { vec2 }
 import ./splines
+import ./trails { Dab, Trail }
 
 pub type Point = vectors.Vec2<F64>
 pub type Corners = List<Point> where it.size >= 3
@@ -13,10 +14,7 @@ pub data Bounds { low: Point, high: Point }
 
 data Ellipse { center: Point, radii: Point }
 
-// One place where the brush touches the paper along a stroke.
-data Dab { center: Point, radius: F64 }
-
-type Form = ellipse(Ellipse) | outline(List<Point>) | stroke(List<Dab>)
+type Form = ellipse(Ellipse) | outline(Trail) | stroke(Trail)
 
 pub type Shape { form: Form, pub readonly bounds: Bounds }
 
@@ -28,14 +26,12 @@ pub fn Bounds.contains(self, point: Point) -> Bool {
   @low.x <= point.x <= @high.x and @low.y <= point.y <= @high.y
 }
 
-fn bounds_around(points: [Point]) -> Bounds {
-  var low = points[0], high = points[0]
-  for point in points {
-    low = low.min(point)
-    high = high.max(point)
-  }
+pub fn Bounds.joined(self, other: Bounds) -> Bounds {
+  Bounds { low: @low.min(other.low), high: @high.max(other.high) }
+}
 
-  Bounds { low, high }
+pub fn Bounds.distance_to(self, point: Point) -> F64 {
+  (point - point.max(@low).min(@high)).length()
 }
 
 pub fn ellipse(center: Point, radii: Point) -> Shape {
@@ -48,7 +44,8 @@ pub fn ellipse(center: Point, radii: Point) -> Shape {
 }
 
 pub fn polygon(corners: Corners) -> Shape {
-  Shape { form: :outline(corners), bounds: bounds_around(corners) }
+  sides = Trail((corners + [corners[0]]).map(center => Dab { center, radius: 0 }))
+  Shape { bounds: sides.bounds, form: :outline(sides) }
 }
 
 pub fn rectangle(corner: Point, opposite: Point) -> Shape {
@@ -73,14 +70,8 @@ pub fn stroke(width: F64, points: Waypoints) -> Shape {
     Dab { center: curve[at], radius: width / 2 * pressure }
   })
 
-  Shape { form: :stroke(dabs), bounds: bounds_around(curve).widened(width / 2) }
-}
-
-// How far along a segment, from 0 to 1, its nearest place to the point is.
-fn nearest_along(start: Point, end: Point, point: Point) -> F64 {
-  along = end - start
-  if along.length_squared() == 0 { return 0 }
-  ((point - start).dot(along) / along.length_squared()).clamp(0, 1)
+  mark = Trail(dabs)
+  Shape { bounds: mark.bounds.widened(width / 2), form: :stroke(mark) }
 }
 
 // The sign is exact. So is the distance for a circle, and otherwise it's a close estimate.
@@ -100,43 +91,21 @@ fn Ellipse.depth(self, point: Point) -> F64 {
 const on_outline = 1e-8
 
 // A point is inside if a ray from it crosses the outline an odd number of times.
-fn outline_depth(corners: [Point], point: Point) -> F64 {
-  var nearest_squared = F64.infinity(), is_inside = false, start = corners[corners.size - 1]
-  for end in corners {
-    gap = point - start.mix(end, nearest_along(start, end, point))
-    nearest_squared = min(nearest_squared, gap.length_squared())
-    if (start.y > point.y) != (end.y > point.y) {
-      crossing = start.x + (point.y - start.y) / (end.y - start.y) * (end.x - start.x)
-      if crossing > point.x { is_inside = not is_inside }
-    }
-
-    start = end
-  }
-
-  nearest = nearest_squared.sqrt()
-  if nearest < on_outline { 0 } else if is_inside { nearest } else { -nearest }
+fn outline_depth(sides: Trail, point: Point, reach: F64) -> F64 {
+  nearest = -sides.depth(point, -reach, 0)
+  if nearest < on_outline { 0 } else if sides.has_odd_crossings(point) { nearest } else { -nearest }
 }
 
-fn stroke_depth(dabs: [Dab], point: Point) -> F64 {
-  var deepest = -F64.infinity()
-  for at in 1..dabs.size {
-    start = dabs[at - 1]
-    end = dabs[at]
-    t = nearest_along(start.center, end.center, point)
-    radius = start.radius + (end.radius - start.radius) * t
-    deepest = max(deepest, radius - (point - start.center.mix(end.center, t)).length())
-  }
-
-  deepest
-}
-
-// The distance from the point to the shape's edge, which is negative outside the shape.
-pub fn Shape.depth(self, point: Point) -> F64 {
+// The distance from the point to the shape's edge, which is negative outside the shape. It stops
+// at `reach` either way, and the shorter that is, the less of the edge has to be looked at.
+pub fn Shape.depth(self, point: Point, reach: F64 = F64.infinity()) -> F64 {
   match @form {
-    :ellipse(oval) => oval.depth(point)
-    :outline(corners) => outline_depth(corners, point)
-    :stroke(dabs) => stroke_depth(dabs, point)
+    :ellipse(oval) => oval.depth(point).clamp(-reach, reach)
+    :outline(sides) => outline_depth(sides, point, reach)
+    :stroke(mark) => mark.depth(point, -reach, reach)
   }
 }
 
-pub fn Shape.covers(self, point: Point) -> Bool { @bounds.contains(point) and @depth(point) >= 0 }
+pub fn Shape.covers(self, point: Point) -> Bool {
+  @bounds.contains(point) and @depth(point, reach: 1) >= 0
+}

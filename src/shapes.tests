@@ -74,14 +74,22 @@ test "a narrow ellipse is no deeper than it's narrow, and doesn't reach past its
   expect sliver.depth(vec2(280, 10)).is_near(-31.6, 2)
 }
 
-// The places that an outline, or the middle of a stroke, goes through from its start to its end.
-fn Shape.path(self) -> List<Point> {
-  match @form {
-    :outline(corners) => corners + [corners[0]]
-    :stroke(dabs) => dabs.map(dab => dab.center)
-    :ellipse(_) => panic("an ellipse has no path")
+fn dabs_along(trail: Trail) -> List<Dab> {
+  match trail.parts {
+    :piece(start, end) => [start, end]
+    :halves(first, second) => dabs_along(first) + dabs_along(second)[1..]
   }
 }
+
+fn Shape.dabs(self) -> List<Dab> {
+  match @form {
+    :outline(trail) | :stroke(trail) => dabs_along(trail)
+    :ellipse(_) => panic("an ellipse has no dabs")
+  }
+}
+
+// The places that an outline, or the middle of a stroke, goes through from its start to its end.
+fn Shape.path(self) -> List<Point> { @dabs().map(dab => dab.center) }
 
 type Doublings = Int where 0 <= it <= 6
 

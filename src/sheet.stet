@@ -54,9 +54,6 @@ pub fn Paper.center_of(self, pixel: Int) -> Point {
   vec2(F64(pixel % @width) + 0.5, F64(pixel / @width) + 0.5)
 }
 
-pub fn Sheet.is_reserved(self, pixel: Int) -> Bool {
-  claim result == any reserve in @reserves { reserve.covers(@paper.center_of(pixel)) }
-
-  center = @paper.center_of(pixel)
-  @reserves.any(reserve => reserve.covers(center))
+pub spec fn Sheet.is_reserved(self, pixel: Int) -> Bool {
+  any reserve in @reserves { reserve.covers(@paper.center_of(pixel)) }
 }

@@ -31,23 +31,52 @@ fn hollow_at(point: Point, paper: Paper) -> F64 {
   bumps.tanh()
 }
 
-fn clearance_at(point: Point, reserves: [Shape]) -> F64 {
+// Whether a reserve comes within an edge's reach of the level line at `y`.
+fn is_near(reserve: Shape, y: F64) -> Bool {
+  (top, bottom) = (reserve.bounds.low.y, reserve.bounds.high.y)
+  top <= y <= bottom or min((top - y).abs(), (bottom - y).abs()) <= edge_reach
+}
+
+// The reserves that matter to a row of pixels. None that covers a pixel in it is left out.
+fn reserves_near(row: Int, reserves: [Shape]) -> List<read Shape> {
+  claim every x: F64 {
+    result.any(reserve => reserve.covers(vec2(x, F64(row) + 0.5)))
+      == reserves.any(reserve => reserve.covers(vec2(x, F64(row) + 0.5)))
+  }
+
+  y = F64(row) + 0.5
+  var near = List<read Shape>()
+  for at, reserve in reserves {
+    invariant every x: F64 {
+      near.any(kept => kept.covers(vec2(x, y)))
+        == reserves[..at].any(seen => seen.covers(vec2(x, y)))
+    }
+
+    if is_near(reserve, y) { near.push(reserve) }
+  }
+
+  near
+}
+
+fn clearance_at(point: Point, reserves: [read Shape]) -> F64 {
   var clearance = edge_reach
   for reserve in reserves {
     if reserve.bounds.widened(edge_reach).contains(point) {
-      clearance = min(clearance, -reserve.depth(point))
+      clearance = min(clearance, -reserve.depth(point, edge_reach))
     }
   }
 
   clearance
 }
 
-fn spot_at(pixel: Int, sheet: Sheet) -> Spot {
-  center = sheet.paper.center_of(pixel)
+fn spot_at(pixel: Int, paper: Paper, reserves: [read Shape]) -> Spot {
+  claim result.is_reserved == reserves.any(reserve => reserve.covers(paper.center_of(pixel)))
+
+  center = paper.center_of(pixel)
   Spot {
-    is_reserved: sheet.is_reserved(pixel),
-    hollow: F32(hollow_at(center, sheet.paper)),
-    clearance: F32(clearance_at(center, sheet.reserves)),
+    is_reserved: reserves.any(reserve => reserve.covers(center)),
+    hollow: F32(hollow_at(center, paper)),
+    clearance: F32(clearance_at(center, reserves)),
   }
 }
 
@@ -55,6 +84,11 @@ pub fn Surface.new(sheet: Sheet) -> Surface {
   claim result.paper == sheet.paper
   claim every pixel, spot in result.spots { spot.is_reserved == sheet.is_reserved(pixel) }
 
-  spots = parallel.filled_by(sheet.paper.pixel_count(), pixel => spot_at(pixel, sheet))
-  Surface { paper: sheet.paper, spots }
+  paper = sheet.paper
+  by_row = List.filled_by(paper.height, row => reserves_near(row, sheet.reserves))
+  spots = parallel.filled_by(
+    paper.pixel_count(),
+    pixel => spot_at(pixel, paper, by_row[pixel / paper.width]),
+  )
+  Surface { paper, spots }
 }
