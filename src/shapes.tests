@@ -154,3 +154,8 @@ test "points along a straight stroke don't change its mark" (stops: List<Thousan
 }
 
 expect stroke(10, [vec2(3, 3), vec2(3, 3)]).depth(vec2(3, 7)) == 1
+
+test "a large blob has a rounded top, and not a peak" {
+  cloud = blob([vec2(0, 0), vec2(4000, 0), vec2(4000, 4000), vec2(0, 4000)])
+  expect cloud.depth(vec2(each(1950.0, 2000.0, 2050.0), -500)).is_near(0, 0.5)
+}
