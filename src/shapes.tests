@@ -159,3 +159,18 @@ test "a large blob has a rounded top, and not a peak" {
   cloud = blob([vec2(0, 0), vec2(4000, 0), vec2(4000, 4000), vec2(0, 4000)])
   expect cloud.depth(vec2(each(1950.0, 2000.0, 2050.0), -500)).is_near(0, 0.5)
 }
+
+// A corner shows if leaving out its dab would move the mark's edge by as much as a pixel.
+fn expect_no_corners(dabs: [Dab]) {
+  for at in 1..dabs.size - 1 {
+    shortcut = Trail([dabs[at - 1], dabs[at + 1]])
+    depth = shortcut.depth(dabs[at].center, -F64.infinity(), F64.infinity())
+    expect depth > dabs[at].radius - 1
+  }
+}
+
+test "a curve of any size shows no corners" (steps: [(i8, i8, Doublings); 3], width: u16) {
+  points = unevenly_spaced(steps)
+  expect_no_corners(blob(points).dabs())
+  expect_no_corners(stroke(F64(width) + 1, points[..each(2..=4)]).dabs())
+}
