@@ -57,7 +57,7 @@ pub fn blob(points: Corners) -> Shape { polygon(splines.closed(points)) }
 
 // The mark of a round brush, which curves through the points and tapers toward both ends.
 pub fn stroke(width: F64, points: Waypoints) -> Shape {
-  curve = splines.open(points)
+  curve = splines.open(points, width)
   var traveled: List<F64> = [0]
   for at in 1..curve.size {
     traveled.push(traveled[at - 1] + (curve[at] - curve[at - 1]).length())
