@@ -174,3 +174,8 @@ test "a curve of any size shows no corners" (steps: [(i8, i8, Doublings); 3], wi
   expect_no_corners(blob(points).dabs())
   expect_no_corners(stroke(F64(width) + 1, points[..each(2..=4)]).dabs())
 }
+
+test "a narrow ellipse is rounded beyond its tips, and doesn't flare" {
+  sliver = ellipse(vec2(0, 0), vec2(250, 6))
+  expect sliver.depth(vec2(each(280.0, -280.0), each(40.0, -40.0))).is_near(-50, 0.2)
+}
