@@ -179,3 +179,23 @@ test "a narrow ellipse is rounded beyond its tips, and doesn't flare" {
   sliver = ellipse(vec2(0, 0), vec2(250, 6))
   expect sliver.depth(vec2(each(280.0, -280.0), each(40.0, -40.0))).is_near(-50, 0.2)
 }
+
+type Radius = Int where 1 <= it <= 300
+
+// Rims and soft edges follow the depth, so it has to be a true distance everywhere.
+test "an ellipse's depth is the distance to the nearest place on its edge" (
+  across: Radius,
+  down: Radius,
+  place: (i8, i8),
+) {
+  (center, radii) = (vec2(7.0, -9.0), vec2(F64(across), F64(down)))
+  offset = point_at(place) * each(0.25, 3.0)
+  var nearest = F64.infinity()
+  for step in 0..10_000 {
+    angle = 2 * pi * F64(step) / 10_000
+    nearest = min(nearest, (radii * vec2(angle.cos(), angle.sin()) - offset).length())
+  }
+
+  expected = if (offset / radii).length() < 1 { nearest } else { -nearest }
+  expect ellipse(center, radii).depth(center + offset).is_near(expected, 0.1)
+}
