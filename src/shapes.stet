@@ -74,16 +74,31 @@ pub fn stroke(width: F64, points: Waypoints) -> Shape {
   Shape { bounds: mark.bounds.widened(width / 2), form: :stroke(mark) }
 }
 
-// The sign is exact. So is the distance for a circle, and otherwise it's a close estimate.
-fn Ellipse.depth(self, point: Point) -> F64 {
-  scaled = (point - @center) / @radii
-  reach = scaled.length()
-  if reach == 0 { return min(@radii.x, @radii.y) }
-  estimate = reach * (1 - reach) / (scaled / @radii).length()
+// The distance from the edge, of a point at this offset from the center. The nearest place on the
+// edge is `radii * toward`, for the one `s` above 0 that gives `toward` a length of 1. Newton's
+// method climbs to that `s` from below, and can't pass it.
+fn Ellipse.distance(self, offset: Point) -> F64 {
+  // Just off the axes, which keeps `s` above 0 and is too little to change the answer.
+  stretched = @radii * offset.abs().max(vec2(1e-100, 1e-100))
+  narrow = min(@radii.x, @radii.y)
+  excess = @radii * @radii - vec2(narrow * narrow, narrow * narrow)
+  var s = max(stretched.x - excess.x, stretched.y - excess.y)
+  loop {
+    divisor = excess + vec2(s, s)
+    toward = stretched / divisor
+    next = s + (toward.length() - 1) * toward.length_squared() / toward.dot(toward / divisor)
+    if not (next > s * (1 + 1e-14)) { return (@radii * toward - offset.abs()).length() }
+    s = next
+  }
+}
 
-  // For a narrow ellipse that's far too deep along its middle and beside its tips. No point can be
-  // deeper in an ellipse than in the rectangle around it.
-  min(estimate, min(@radii.x - (point.x - @center.x).abs(), @radii.y - (point.y - @center.y).abs()))
+fn Ellipse.depth(self, point: Point, reach: F64) -> F64 {
+  offset = point - @center
+
+  // This has the depth's sign and is never farther from 0. For a circle, it's the depth.
+  estimate = (1 - (offset / @radii).length()) * min(@radii.x, @radii.y)
+  if @radii.x == @radii.y or estimate.abs() >= reach { return estimate }
+  if estimate >= 0 { @distance(offset) } else { -@distance(offset) }
 }
 
 // Rounding can put a point that's on a slanted side up to about 1e-9 to either side of it. With
@@ -100,7 +115,7 @@ fn outline_depth(sides: Trail, point: Point, reach: F64) -> F64 {
 // at `reach` either way, and the shorter that is, the less of the edge has to be looked at.
 pub fn Shape.depth(self, point: Point, reach: F64 = F64.infinity()) -> F64 {
   match @form {
-    :ellipse(oval) => oval.depth(point).clamp(-reach, reach)
+    :ellipse(oval) => oval.depth(point, reach).clamp(-reach, reach)
     :outline(sides) => outline_depth(sides, point, reach)
     :stroke(mark) => mark.depth(point, -reach, reach)
   }

@@ -199,3 +199,18 @@ test "an ellipse's depth is the distance to the nearest place on its edge" (
   expected = if (offset / radii).length() < 1 { nearest } else { -nearest }
   expect ellipse(center, radii).depth(center + offset).is_near(expected, 0.1)
 }
+
+test "the longest and narrowest ellipses have true depths too" {
+  needle = ellipse(vec2(0, 0), vec2(1_000_000, 1))
+  expect needle.depth(vec2(0.5, 10)).is_near(-9, 1e-6)
+  expect needle.depth(vec2(1_000_003, 4)).is_near(-5, 1e-6)
+  expect needle.depth(vec2(600_000, 0)).is_near(0.8, 1e-6)
+}
+
+test "a reach only cuts the depth short" (places: [(i8, i8); 4], place: (i8, i8), reach: Radius) {
+  points: Corners = places.map(point_at)
+  (point, most) = (point_at(place), F64(reach))
+  for shape in [polygon(points), blob(points), stroke(9, points), ellipse(points[0], vec2(30, 4))] {
+    expect shape.depth(point, most).is_near(shape.depth(point).clamp(-most, most), 1e-9)
+  }
+}
