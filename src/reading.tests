@@ -134,3 +134,10 @@ test "granulation and ownership can both be given" {
     read_sheet(start + "paint x over-white red over-black black granulation 40 unowned").paints[1]
   expect paint.granulation == 40 and not paint.is_owned
 }
+
+test "a comment doesn't swallow the entries after a lone carriage return" {
+  expect read_sheet("paper 9 9 white // cold press\rreserve circle 4,4 2\r") fails Mistake {
+    line: 1,
+    ..,
+  }
+}
