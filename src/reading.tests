@@ -141,3 +141,11 @@ test "a comment doesn't swallow the entries after a lone carriage return" {
     ..,
   }
 }
+
+// These are all of Unicode's other line breaks. Some editors write one for Shift-Return.
+test "an entry that an editor shows on its own line is never silently dropped" {
+  line_break = each("\r", "\u{b}", "\u{c}", "\u{85}", "\u{2028}", "\u{2029}")
+  above = each("// the moon", "target a red // a wish", "target a red")
+  expect complaint("{above}{line_break}reserve circle 4,4 2\n")
+    == "this line holds an unusual line break; retype it with Return"
+}
