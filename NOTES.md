@@ -28,6 +28,7 @@ The spec is a short brief. These are the readings that were chosen, for the owne
 - Where an outline crosses itself, a part that it encloses twice is outside it.
 - A paint that's lighter over black than over white, in red, green or blue, is refused, since the model has no such paint.
 - A sheet is UTF-8 text. The first line that isn't is reported as a mistake.
+- Lines end with LF or CR LF. Any other line break inside a line is a mistake, even in a comment, where it would hide the next entry.
 - Coordinates and lengths go up to a million, so a shape may run far off the paper.
 - A recipe's strengths are whole numbers from 1 to 100. Of two equally close recipes, the one whose strengths add up to less wins.
 - A recipe's color and its swatch are for even washes on the sheet's paper, without grain or rims.

@@ -95,7 +95,16 @@ fn read_entry(entry: Entry, edit line: Words, edit so_far: Sheet?) {
   }
 }
 
+// An editor may start a new line at any of these, and a comment would hide the entry after it.
+fn is_unusual_break(c: Char) -> Bool {
+  c is '\r' | '\u{b}' | '\u{c}' | '\u{85}' | '\u{2028}' | '\u{2029}'
+}
+
 fn read_line(text: Str, edit so_far: Sheet?) {
+  if text.trim().char_list().any(is_unusual_break) {
+    fail Problem { message: "this line holds an unusual line break; retype it with Return" }
+  }
+
   var line = Words(text)
   if line.is_done() { return }
 

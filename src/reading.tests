@@ -149,3 +149,5 @@ test "an entry that an editor shows on its own line is never silently dropped" {
   expect complaint("{above}{line_break}reserve circle 4,4 2\n")
     == "this line holds an unusual line break; retype it with Return"
 }
+
+expect read_sheet("paper 4 5 white // converted twice\r\r\n\u{c}\n").paper.height == 5
