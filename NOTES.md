@@ -8,6 +8,10 @@ The spec is a short brief. These are the readings that were chosen, for the owne
 - **May a recipe use one paint twice?** Yes. It's still two washes, and she may own only one paint.
 - **Does clear water count as a wash in rule 5?** No, a recipe's strengths start at 1. So for a target that's the paper's own color, or nearly, she's given two faint washes, though one or none would come closer.
 - **How exact is the distance in rules 4 and 5?** Each color is first placed in Oklab to a thousandth of a point. So a miss can be up to 0.002 less than the unrounded distance.
+- **Does rule 6 hold for a grainy wash?** Only for an even one, as in a swatch. Settling lets more paper show on the bumps, so a dark paint at granulation 100 averages up to about 2 points lighter than she recorded it. To make up for that, a wash would need more pigment than its strength says.
+- **Should a hairline reserve always leave some paper bare?** It doesn't now. A level or upright `reserve stroke 1` runs between the pixels' centers, so it only lightens them. Reserving every pixel that a shape touches would widen all reserves.
+- **Should an outline that runs back along itself leave a mark?** It does now. A ring that's written as one polygon dries with a dark seam where it's joined, since every side counts as an edge.
+- **Is `rgb(300,0,0)` a mistake?** Not now. It's taken as 255, as in CSS, without a word.
 
 ## Rules that must always hold
 1. What I reserve as bare paper stays exactly the paper's color.
