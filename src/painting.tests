@@ -6,6 +6,7 @@ const paints = """
   """
 
 const cream = colors.rgb(0xfd, 0xf8, 0xee)
+const white = colors.rgb(0xff, 0xff, 0xff)
 
 fn painted(paper: Str, entries: Str) -> Painting {
   paint(reading.read_sheet("paper {paper}\n{paints}\n{entries}"))
@@ -330,4 +331,18 @@ test "a blob has a round end, and no horns, where its points are close together"
   picture = painted("700 140 #fdf8ee", "wash lapis 50 blob 60,20 600,20 610,35 600,50 60,120")
   expect picture.at(600, 35) != cream
   for y in 0..140 { expect picture.at(622, y) == cream }
+}
+
+test "a thin reserved stroke leaves a bare glint, and not a dark line" {
+  picture = painted("200 40 white", "wash lapis 50 circle 0,0 999\nreserve stroke 1 10,20 190,20")
+  for x in 10..190 {
+    expect [18, 19, 20, 21].map(y => picture.at(x, y) == white) == [false, true, true, false]
+  }
+}
+
+test "a wider reserved stroke is bare at its tips too" {
+  picture = painted("200 40 white", "wash lapis 50 circle 0,0 999\nreserve stroke 2 10,20 190,20")
+  for x in 10..190 {
+    expect picture.at(x, 19) == white and picture.at(x, 20) == white
+  }
 }
