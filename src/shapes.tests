@@ -1,3 +1,7 @@
+import ./reading
+import ./surface { Surface }
+import ./sheet
+
 fn point_at(place: (i8, i8)) -> Point { vec2(F64(place.0), F64(place.1)) }
 
 test "a rectangle's depth is the distance to its nearest side" {
@@ -213,4 +217,56 @@ test "a reach only cuts the depth short" (places: [(i8, i8); 4], place: (i8, i8)
   for shape in [polygon(points), blob(points), stroke(9, points), ellipse(points[0], vec2(30, 4))] {
     expect shape.depth(point, most).is_near(shape.depth(point).clamp(-most, most), 1e-9)
   }
+}
+
+type Place = Int where 0 <= it <= 39
+type Width = Int where 1 <= it <= 12
+
+// A sheet that has the same stroke as a wash and as a reserve.
+fn painted_and_reserved(width: Width, places: [(Place, Place)]) -> sheet.Sheet {
+  mark = "stroke {width} {places.map(((x, y)) => "{x},{y}").join(" ")}"
+  reading.read_sheet("""
+    paper 40 40 white
+    paint ink over-white navy over-black black
+    wash ink 50 {mark}
+    reserve {mark}
+    """)
+}
+
+test "every pixel that a reserved stroke's middle line crosses is reserved" (
+  width: Width,
+  places: [(Place, Place); 4],
+) {
+  study = painted_and_reserved(width, places[..each(2..=4)])
+  spots = Surface(study).spots
+  path = study.washes[0].shape.path()
+  for at in 1..path.size {
+    for step in 0..=50 {
+      place = path[at - 1].mix(path[at], F64(step) / 50)
+      if place.x.floor().to_int(0, 39) is some(x) and place.y.floor().to_int(0, 39) is some(y) {
+        expect spots[y * 40 + x].is_reserved
+      }
+    }
+  }
+}
+
+test "a reserved stroke is the painted one, widened only where that's under 1.5 pixels" (
+  width: Width,
+  places: [(Place, Place); 3],
+) {
+  study = painted_and_reserved(width, places[..each(2..=3)])
+  (painted, reserved) = (study.washes[0].shape, study.reserves[0])
+  hairline = Trail(painted.path().map(center => Dab { center, radius: 0.75 }))
+  for pixel in 0..40 * 40 {
+    point = study.paper.center_of(pixel)
+    expected = max(painted.depth(point), hairline.depth(point, -F64.infinity(), F64.infinity()))
+    expect reserved.depth(point).is_near(expected, 1e-9)
+    if expected.abs() > 1e-9 { expect reserved.covers(point) == (expected > 0) }
+  }
+}
+
+test "a painted stroke tapers to a fifth of its width, however thin" (width: Width) {
+  mark = painted_and_reserved(width, [(5, 20), (35, 20)]).washes[0].shape
+  expect mark.depth(vec2(5, 20)).is_near(F64(width) / 10, 1e-9)
+  expect mark.depth(vec2(20, 20)).is_near(F64(width) / 2, 1e-9)
 }
