@@ -3,11 +3,10 @@
 ## Open questions
 The spec is a short brief. These are the readings that were chosen, for the owner to confirm.
 - **Does clear water count as a wash in rule 5?** No, a recipe's strengths start at 1. So for a target that's the paper's own color, or nearly, she's given two faint washes, though one or none would come closer.
-- **Should a hairline reserve always leave some paper bare?** It doesn't now. A level or upright `reserve stroke 1` runs between the pixels' centers, so it only lightens them. Reserving every pixel that a shape touches would widen all reserves.
 - **Is `rgb(300,0,0)` a mistake?** Not now. It's taken as 255, as in CSS, without a word.
 
 ## Rules that must always hold
-1. What I reserve as bare paper stays exactly the paper's color.
+1. What I reserve as bare paper stays exactly the paper's color, and a reserved stroke is bare from end to end.
 2. Settling only moves pigment around inside a wash. Not one grain is lost or made.
 3. A recipe uses only paints that I own.
 4. Every recipe shows how far it misses my target, and never claims to be closer than it is.
@@ -24,7 +23,7 @@ The spec is a short brief. These are the readings that were chosen, for the owne
 - Bare paper is one flat color. Its texture shows only through pigment.
 - The same sheet always gives the same pictures. Inserting a wash changes how the later ones wander and pool.
 - A wash dries with a rim around a reserve, even if it's soft, and with none where it runs off the paper.
-- A stroke has its full width halfway along its length, and a fifth of that at each end.
+- A stroke has its full width halfway along its length, and a fifth of that at each end. A reserved stroke is widened to 1.5 pixels wherever it would be narrower, so every pixel that its middle line crosses is bare. No other shape is widened.
 - In a blob or a stroke, a point that's written twice running counts once. So does a blob's first point, if it's written again at the end.
 - Where an outline crosses itself, a part that it encloses twice is outside it.
 - Every side of an outline is an edge, even where it runs back along itself. So a ring that's written as one polygon dries with a dark seam where it's joined.

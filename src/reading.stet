@@ -5,6 +5,10 @@ import ./shapes { Shape }
 import ./sheet { Paint, Paper, Sheet, Target, Wash, default_tooth, max_side }
 import ./words { Problem, Words, max_length, unexpected }
 
+// This is just over a pixel's diagonal, so the stroke covers the center of each pixel that its
+// middle line crosses.
+const least_reserved_stroke_width = 1.5
+
 pub data Mistake { line: Int, message: Text }
 
 table Entry | form: Str {
@@ -21,7 +25,7 @@ fn one_of(names: [Str]) -> Text {
   "{names[..names.size - 1].join(", ")} or {names[names.size - 1]}"
 }
 
-fn read_shape(edit line: Words) -> Shape {
+fn read_shape(edit line: Words, least_stroke_width: F64 = 0) -> Shape {
   wanted = one_of(ShapeKind.all.map(kind => kind.name))
   word = line.next(wanted)
   match ShapeKind.from_name(word) else fail unexpected(word, wanted) {
@@ -34,7 +38,7 @@ fn read_shape(edit line: Words) -> Shape {
     :ellipse => shapes.ellipse(line.point(), vec2(line.length("a radius"), line.length("a radius")))
     :polygon => shapes.polygon(line.points(at_least: 3))
     :blob => shapes.blob(line.points(at_least: 3))
-    :stroke => shapes.stroke(line.length("a width"), line.points(at_least: 2))
+    :stroke => shapes.stroke(line.length("a width"), line.points(at_least: 2), least_stroke_width)
   }
 }
 
@@ -90,7 +94,7 @@ fn read_entry(entry: Entry, edit line: Words, edit so_far: Sheet?) {
     :paper => fail Problem { message: "a sheet has only one paper" }
     :paint => sheet.paints.push(read_paint(edit line, sheet.paints))
     :wash => sheet.washes.push(read_wash(edit line, sheet.paints))
-    :reserve => sheet.reserves.push(read_shape(edit line))
+    :reserve => sheet.reserves.push(read_shape(edit line, least_reserved_stroke_width))
     :target => sheet.targets.push(Target { name: line.name(), color: line.color() })
   }
 }

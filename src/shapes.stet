@@ -55,8 +55,25 @@ pub fn rectangle(corner: Point, opposite: Point) -> Shape {
 // A smooth closed curve through the points.
 pub fn blob(points: Corners) -> Shape { polygon(splines.closed(points)) }
 
-// The mark of a round brush, which curves through the points and tapers toward both ends.
-pub fn stroke(width: F64, points: Waypoints) -> Shape {
+// Widens the dabs that are under this radius. A piece that passes it is cut there, so that its
+// wider part keeps its taper.
+fn no_thinner_than(radius: F64, dabs: [Dab]) -> List<Dab> {
+  var widened = List<Dab>()
+  for at, dab in dabs {
+    if dabs.get(at - 1) is some(before) and (before.radius < radius) != (dab.radius < radius) {
+      t = (radius - before.radius) / (dab.radius - before.radius)
+      widened.push(Dab { center: before.center.mix(dab.center, t), radius })
+    }
+
+    widened.push(Dab { center: dab.center, radius: max(dab.radius, radius) })
+  }
+
+  widened
+}
+
+// The mark of a round brush, which curves through the points and tapers toward both ends. It's
+// nowhere narrower than `least_width`.
+pub fn stroke(width: F64, points: Waypoints, least_width: F64 = 0) -> Shape {
   curve = splines.open(points, width)
   var traveled: List<F64> = [0]
   for at in 1..curve.size {
@@ -70,8 +87,8 @@ pub fn stroke(width: F64, points: Waypoints) -> Shape {
     Dab { center: curve[at], radius: width / 2 * pressure }
   })
 
-  mark = Trail(dabs)
-  Shape { bounds: mark.bounds.widened(width / 2), form: :stroke(mark) }
+  mark = Trail(no_thinner_than(least_width / 2, dabs))
+  Shape { bounds: mark.bounds.widened(max(width, least_width) / 2), form: :stroke(mark) }
 }
 
 // The distance from the edge, of a point at this offset from the center. The nearest place on the
