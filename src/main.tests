@@ -119,3 +119,72 @@ test "the swatches are drawn on the sheet's paper" with scenarios {
     expect (read_file("out/swatches.svg") else "").contains("height='116' fill='#fdf8ee'")
   })
 }
+
+fn expect_recipes(sheet: Str, printed: Str) {
+  with_tool(() => {
+    write_file("study.txt", sheet)
+    expect run_command("study.txt out") == CommandResult { stdout: "{printed}\n" }
+  })
+}
+
+test "one wash is enough for its own color, and none for the paper's" with scenarios {
+  expect_recipes(
+    """
+      paper 20 20 #fbf7ec
+      paint lapis over-white #2440a8 over-black #0a1238 granulation 60
+      paint madder over-white #c42a52 over-black #1e050b granulation 10
+      paint sienna over-white #a8481c over-black #2a1006 granulation 50
+      target sky #8fa4d0
+      target margin #fbf7ec
+      target snow #ffffff
+      """,
+    """
+      sky #8fa4d0
+        lapis 30: #8fa4d0 misses by 0.0 (exact)
+        lapis 29, then madder 1: #91a4cf misses by 0.3 (hard to tell apart)
+        lapis 29, then sienna 1: #91a4cd misses by 0.5 (hard to tell apart)
+      margin #fbf7ec
+        bare paper: #fbf7ec misses by 0.0 (exact)
+      snow #ffffff
+        bare paper: #fbf7ec misses by 2.9 (close)
+      """,
+  )
+}
+
+test "a paint is only laid twice where once won't do" with scenarios {
+  expect_recipes(
+    """
+      paper 20 20 #fbf7ec
+      paint sienna over-white #a8481c over-black #2a1006 granulation 50
+      paint weld over-white #f7cf27 over-black #3a3008 granulation 0 unowned
+      target apricot #eea86c
+      target soot #000000
+      """,
+    """
+      apricot #eea86c
+        sienna 31: #dda87c misses by 3.2 (close)
+      soot #000000
+        sienna 100, then sienna 100: #701706 misses by 38.0 (clearly different)
+      """,
+  )
+}
+
+test "the paper is left bare where the faintest wash would be too dark" with scenarios {
+  expect_recipes(
+    """
+      paper 20 20 #ffffff
+      paint ink over-white #101010 over-black #101010 granulation 0
+      target glare #ffffff
+      target mist #fafafa
+      target pewter #909090
+      """,
+    """
+      glare #ffffff
+        bare paper: #ffffff misses by 0.0 (exact)
+      mist #fafafa
+        bare paper: #ffffff misses by 1.5 (close)
+      pewter #909090
+        ink 14: #8f8f8f misses by 0.4 (hard to tell apart)
+      """,
+  )
+}
