@@ -223,6 +223,13 @@ pub fn suggest(sheet: Sheet) -> List<Suggestion> {
     are_closest(suggestion.recipes, sheet.paper.color, hers, looks[at])
   }
 
+  // She never lays a wash for nothing: she couldn't have come closer with one, or with none.
+  claim every at, suggestion in result {
+    if suggestion.recipes.first() is some(best) {
+      is_as_close_as_fewer_washes(best.color, sheet.paper.color, hers, looks[at])
+    }
+  }
+
   claim if has_no_repeats(sheet.paints) {
     every suggestion in result { use_different_pairs(suggestion.recipes) }
   }
@@ -263,6 +270,10 @@ fn coated(ground: pigment.Reflectance, coat: Coat) -> pigment.Reflectance {
 // The color of one even wash over another on the paper.
 fn two_washes(paper: Color, first: Coat, second: Coat) -> Color {
   pigment.color_of(coated(coated(pigment.reflectance_of(paper), first), second))
+}
+
+fn one_wash(paper: Color, coat: Coat) -> Color {
+  pigment.color_of(coated(pigment.reflectance_of(paper), coat))
 }
 
 // It's optional because a proof takes it to be none if the floating-point arithmetic panics.
@@ -314,6 +325,23 @@ spec fn are_closest(recipes: [Recipe], paper: Color, paints: [Paint], wanted: Ok
         recipe.holds_off(paper, under, over, wanted)
           or any earlier in 0..place { recipes[earlier].is_made_of(under, over) }
       }
+    }
+  }
+}
+
+spec fn is_as_close(color: Color, rival: Color, wanted: Oklab) -> Bool {
+  Oklab(color).squared_distance(wanted) <= Oklab(rival).squared_distance(wanted)
+}
+
+spec fn is_as_close_as_fewer_washes(
+  color: Color,
+  paper: Color,
+  paints: [Paint],
+  wanted: Oklab,
+) -> Bool {
+  is_as_close(color, paper, wanted) and every paint in paints {
+    every strength: Strength {
+      is_as_close(color, one_wash(paper, Coat { paint, strength }), wanted)
     }
   }
 }
