@@ -2,7 +2,6 @@
 
 ## Open questions
 The spec is a short brief. These are the readings that were chosen, for the owner to confirm.
-- **Does clear water count as a wash in rule 5?** No, a recipe's strengths start at 1. So for a target that's the paper's own color, or nearly, she's given two faint washes, though one or none would come closer.
 - **Is `rgb(300,0,0)` a mistake?** Not now. It's taken as 255, as in CSS, without a word.
 
 ## Rules that must always hold
@@ -10,7 +9,7 @@ The spec is a short brief. These are the readings that were chosen, for the owne
 2. Settling only moves pigment around inside a wash. Not one grain is lost or made.
 3. A recipe uses only paints that I own.
 4. Every recipe shows how far it misses my target, and never claims to be closer than it is.
-5. No two washes of my paints come closer to the target than the first recipe.
+5. Neither two washes of my paints, nor one, nor bare paper comes closer to the target than the first recipe.
 6. At full strength, an even wash of a paint looks just as I recorded it, over white and over black.
 7. My sheet is never overwritten, and a mistake in it is reported with its line before anything is saved.
 
@@ -31,10 +30,10 @@ The spec is a short brief. These are the readings that were chosen, for the owne
 - A sheet is UTF-8 text. The first line that isn't is reported as a mistake.
 - Lines end with LF or CR LF. Any other line break inside a line is a mistake, even in a comment, where it would hide the next entry.
 - Coordinates and lengths go up to a million, so a shape may run far off the paper.
-- A recipe's strengths are whole numbers from 1 to 100. Of two equally close recipes, the one whose strengths add up to less wins.
+- A recipe is one wash or two, and its strengths are whole numbers from 1 to 100. Of two equally close recipes, the one whose strengths add up to less wins, and then one wash beats two. Closeness goes by the distance, and not by the rounded miss that's shown.
 - A recipe may use one paint for both of its washes.
 - The distance in rules 4 and 5 is measured once each color has been placed in Oklab to a thousandth of a point. So a miss can be up to 0.002 less than the unrounded distance.
-- A recipe's color and its swatch are for even washes on the sheet's paper, without grain or rims.
+- A recipe's color and its swatch are for even washes on the sheet's paper, without grain or rims. The swatch draws only the washes that are named.
 - A miss of 0 is called exact, up to 1.0 hard to tell apart, up to 4.0 close, and beyond that clearly different.
-- With no owned paint, each target says that it has no recipe, and the run still succeeds.
+- With no owned paint, each target says that it has no recipe, even if it's the paper's own color, and the run still succeeds.
 - Both pictures are replaced on every run, even with no washes or no targets, so that an old one isn't taken for new.

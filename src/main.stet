@@ -9,7 +9,7 @@ import ./report
 import ./swatches
 
 // Previews a sheet's washes, and saves them in a folder as painting.ppm. Prints the closest
-// two-wash recipes for its target colors, and saves them there as swatches.svg.
+// recipes of up to two washes for its target colors, and saves them there as swatches.svg.
 data Options {
   sheet: cli.File,   // the text file that lists the paper, paints, washes and targets
   folder: cli.File,  // where to save the pictures; it's made if it's missing

@@ -72,7 +72,7 @@ test "recipes are printed, and saved as swatches" with scenarios {
         """,
     )
     expect run_command("study.txt out") == CommandResult {
-      stdout: "soot #000000\n  gum 1, then gum 1: #ffffff misses by 100.0 (clearly different)\n",
+      stdout: "soot #000000\n  bare paper: #ffffff misses by 100.0 (clearly different)\n",
     }
 
     expect (read_file("out/swatches.svg") else "").contains("misses by 100.0")

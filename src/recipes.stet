@@ -1,4 +1,4 @@
-// Finds the two washes that come closest to each target color.
+// Finds the washes, two at most, that come closest to each target color.
 part proofs/recipes
 
 import colors { Color }
@@ -15,16 +15,16 @@ pub type Strength = Int where 1 <= it <= 100
 pub data Coat { paint: Paint, strength: Strength }
 
 pub type Recipe {
-  pub readonly first: Coat,
-  pub readonly second: Coat,  // Laid over the first, once that's dry.
+  pub readonly coats: List<Coat>,  // Each is laid once the last is dry. With none, it's bare paper.
   pub readonly target: Color,
-  pub readonly color: Color,  // What the two make on the paper.
+  pub readonly color: Color,  // What they make on the paper.
   pub readonly miss: Size,    // In tenths of a point.
 }
-  claim @first.paint.is_owned and @second.paint.is_owned
+  claim @coats.size <= 2 and every coat in @coats { coat.paint.is_owned }
   claim @miss == difference.tenths_apart(@color, @target)
 
-// The closest recipe comes first, and each is for a different pair of paints.
+// The closest recipe comes first, and each is for a different pair of paints. One wash counts as
+// its paint paired with itself. Bare paper is only ever listed alone.
 pub data Suggestion { target: Target, recipes: List<Recipe> }
 
 fn layer_of(paint: Paint, strength: Strength) -> pigment.Layer {
@@ -33,7 +33,9 @@ fn layer_of(paint: Paint, strength: Strength) -> pigment.Layer {
 
 // The color that some coats make on the paper, laid in this order.
 pub fn color_on(paper: Color, coats: [Coat]) -> Color {
-  claim if coats is [first, second] { result == two_washes(paper, first, second) }
+  claim if coats.size <= 2 { is_made_by(result, paper, coats) }
+
+  if coats.is_empty() { return paper }
 
   var light = pigment.reflectance_of(paper)
   spec bare = light
@@ -48,18 +50,22 @@ pub fn color_on(paper: Color, coats: [Coat]) -> Color {
   pigment.color_of(light)
 }
 
-fn Recipe.new(paper: Color, take first: Coat, take second: Coat, target: Color) -> Recipe {
-  proved require first.paint.is_owned and second.paint.is_owned
+fn Recipe.new(paper: Color, take coats: List<Coat>, target: Color) -> Recipe {
+  proved require coats.size <= 2 and every coat in coats { coat.paint.is_owned }
 
-  color = color_on(paper, [first, second])
-  Recipe { first, second, target, color, miss: difference.tenths_apart(color, target) }
+  color = color_on(paper, coats)
+  Recipe { coats, target, color, miss: difference.tenths_apart(color, target) }
 }
 
-data Trial { first: Strength, second: Strength, look: Oklab }
+data Trial { first: Strength, second: Strength?, look: Oklab }
 
-// A lower rank is better. Of two that are equally close, the one that uses less paint wins.
-fn Trial.rank(self, wanted: Oklab) -> (Int, Int) {
-  (@look.squared_distance(wanted), @first + @second)
+// The squared distance, the total strength and the number of washes. A lower rank is better, so of
+// two that are equally close, the one with less paint wins, and then the one with fewer washes.
+type Rank = (Int, Int, Int)
+
+fn Trial.rank(self, wanted: Oklab) -> Rank {
+  distance = @look.squared_distance(wanted)
+  if @second is some(second) { (distance, @first + second, 2) } else { (distance, @first, 1) }
 }
 
 // Every strength of one paint under every strength of another.
@@ -84,14 +90,35 @@ fn trials_of(paper: Color, first: Paint, second: Paint) -> List<Trial> {
   trials
 }
 
+// Every strength of a paint, as one wash.
+fn lone_trials_of(paper: Color, paint: Paint) -> List<Trial> {
+  claim result.size == 100 and every at, trial in result {
+    trial.first == at + 1 and trial.second is none and trial.is_real(paper, paint, paint)
+  }
+
+  bare = pigment.reflectance_of(paper)
+  var trials = List<Trial>()
+  for strength in 1..=100 {
+    look = Oklab(pigment.color_of(layer_of(paint, strength).over(bare)))
+    trial = Trial { first: strength, second: none, look }
+    prove trial.is_real(paper, paint, paint)
+    trials.push(trial)
+  }
+
+  trials
+}
+
 // A trial, and the positions of its two paints among those that she owns.
 data Choice { under: Size, over: Size, trial: Trial }
 
+// A paint that's paired with itself may also be laid just once.
 fn choices_of(paper: Color, owned: [Paint], under: Size, over: Size) -> List<Choice> {
   proved require under < owned.size and over < owned.size
   claim are_exhaustive(result, paper, owned, under, over)
 
-  trials_of(paper, owned[under], owned[over]).map(trial => Choice { under, over, trial })
+  var trials = trials_of(paper, owned[under], owned[over])
+  if owned[under] == owned[over] { trials.append(lone_trials_of(paper, owned[under])) }
+  trials.map(trial => Choice { under, over, trial })
 }
 
 fn closest(choices: [Choice], wanted: Oklab) -> Choice {
@@ -121,8 +148,24 @@ fn best_choices(
   prove every at, choice in best {
     choice.is_for(one, other) and choice.is_best_of_its_pair(paper, owned, wanted[at])
   } by {
-    best_tried_is_unbeaten(choice.trial, choices[..100 * 100], paper, owned, one, other, wanted[at])
-    best_tried_is_unbeaten(choice.trial, choices[100 * 100..], paper, owned, other, one, wanted[at])
+    best_tried_is_unbeaten(
+      choice.trial,
+      choices[..choices.size / 2],
+      paper,
+      owned,
+      one,
+      other,
+      wanted[at],
+    )
+    best_tried_is_unbeaten(
+      choice.trial,
+      choices[choices.size / 2..],
+      paper,
+      owned,
+      other,
+      one,
+      wanted[at],
+    )
   }
 
   best
@@ -185,36 +228,53 @@ fn search(paper: Color, owned: [Paint], wanted: [Oklab]) -> List<List<Choice>> {
   found
 }
 
-fn suggestion_for(target: Target, paper: Color, owned: [Paint], choices: [Choice]) -> Suggestion {
+fn recipes_for(
+  target: Color,
+  wanted: Oklab,
+  paper: Color,
+  owned: [Paint],
+  choices: [Choice],
+) -> List<Recipe> {
   proved require every paint in owned { paint.is_owned }
-  claim answers(result, target, paper, owned)
-  claim follow(result.recipes, choices, owned)
+  proved require are_winners(choices, paper, owned, wanted)
+  claim every recipe in result { recipe.answers(target, paper, owned) }
+  claim are_the_best(result, paper, owned, wanted)
+
+  // Bare paper wins a tie, since it takes no paint.
+  bare = Oklab(paper)
+  if choices.first() is some(best)
+      and bare.squared_distance(wanted) <= best.trial.look.squared_distance(wanted) {
+    recipe = Recipe(paper, [], target)
+    proof bare_paper_is_the_best([recipe], bare, choices, paper, owned, wanted)
+    return [recipe]
+  }
 
   var recipes = List<Recipe>()
   for at, choice in choices {
     invariant follow(recipes, choices[..at], owned)
 
-    first = Coat { paint: owned[choice.under], strength: choice.trial.first }
-    second = Coat { paint: owned[choice.over], strength: choice.trial.second }
-    recipes.push(Recipe(paper, first, second, target.color))
+    var coats: List<Coat> = [Coat { paint: owned[choice.under], strength: choice.trial.first }]
+    if choice.trial.second is some(strength) {
+      coats.push(Coat { paint: owned[choice.over], strength })
+    }
+
+    recipes.push(Recipe(paper, coats, target))
   }
 
-  Suggestion { target, recipes }
+  proof winners_make_the_best_recipes(recipes, bare, choices, paper, owned, wanted)
+  recipes
 }
 
 pub fn suggest(sheet: Sheet) -> List<Suggestion> {
   // Each target gets recipes that are made from the sheet's own paints, have the color that their
-  // two washes make on the sheet's paper, and were measured against that target.
+  // washes make on the sheet's paper, and were measured against that target.
   claim result.size == sheet.targets.size
   claim every at, suggestion in result {
     answers(suggestion, sheet.targets[at], sheet.paper.color, sheet.paints)
   }
 
-  // There's a recipe for each pair of her paints, up to three. So one paint is enough for one.
   spec hers = sheet.paints.filter(paint => paint.is_owned)
-  claim every suggestion in result {
-    suggestion.recipes.size == min(hers.size * (hers.size + 1) / 2, 3)
-  }
+  claim every suggestion in result { are_enough(suggestion.recipes, hers.size) }
 
   // The first recipe is the closest that there is, and each later one is the closest that has a
   // different pair of paints.
@@ -223,10 +283,11 @@ pub fn suggest(sheet: Sheet) -> List<Suggestion> {
     are_closest(suggestion.recipes, sheet.paper.color, hers, looks[at])
   }
 
-  // She never lays a wash for nothing: she couldn't have come closer with one, or with none.
+  // She never lays a wash for nothing. She couldn't have come closer with one, or as close with
+  // none.
   claim every at, suggestion in result {
     if suggestion.recipes.first() is some(best) {
-      is_as_close_as_fewer_washes(best.color, sheet.paper.color, hers, looks[at])
+      best.is_worth_laying(sheet.paper.color, hers, looks[at])
     }
   }
 
@@ -243,20 +304,15 @@ pub fn suggest(sheet: Sheet) -> List<Suggestion> {
     invariant suggestions.size == at
     invariant every done, suggestion in suggestions {
       answers(suggestion, sheet.targets[done], paper, sheet.paints)
-        and follow(suggestion.recipes, found[done], owned)
+        and are_the_best(suggestion.recipes, paper, owned, wanted[done])
     }
 
-    suggestions.push(suggestion_for(target, paper, owned, found[at]))
+    recipes = recipes_for(target.color, wanted[at], paper, owned, found[at])
+    suggestions.push(Suggestion { target, recipes })
   }
 
   prove if has_no_repeats(sheet.paints) { has_no_repeats(owned) }
-  prove every at, suggestion in suggestions {
-    are_closest(suggestion.recipes, paper, owned, wanted[at])
-      and if has_no_repeats(owned) { use_different_pairs(suggestion.recipes) }
-  } by {
-    winners_make_the_closest_recipes(suggestion.recipes, found[at], paper, owned, wanted[at])
-  }
-
+  prove identical(hers, owned) and identical(looks, wanted)
   suggestions
 }
 
@@ -276,48 +332,82 @@ fn one_wash(paper: Color, coat: Coat) -> Color {
   pigment.color_of(coated(pigment.reflectance_of(paper), coat))
 }
 
-// It's optional because a proof takes it to be none if the floating-point arithmetic panics.
+spec fn is_made_by(color: Color, paper: Color, coats: [Coat]) -> Bool {
+  match coats {
+    [] => color == paper
+    [only] => color == one_wash(paper, only)
+    [first, second] => color == two_washes(paper, first, second)
+    else => false
+  }
+}
+
+// These are optional because a proof takes them to be none if the floating-point arithmetic panics.
 fn look_of(paper: Color, first: Coat, second: Coat) -> Oklab? {
   Oklab(two_washes(paper, first, second))
 }
 
+fn lone_look_of(paper: Color, coat: Coat) -> Oklab? { Oklab(one_wash(paper, coat)) }
+
+fn plain_look_of(color: Color) -> Oklab? { Oklab(color) }
+
+spec fn Recipe.answers(self, target: Color, paper: Color, paints: [Paint]) -> Bool {
+  @target == target
+    and is_made_by(@color, paper, @coats)
+    and every coat in @coats { paints.has(coat.paint) }
+}
+
 spec fn answers(suggestion: Suggestion, target: Target, paper: Color, paints: [Paint]) -> Bool {
-  suggestion.target == target and every recipe in suggestion.recipes {
-    recipe.target == target.color
-      and recipe.color == two_washes(paper, recipe.first, recipe.second)
-      and paints.has(recipe.first.paint)
-      and paints.has(recipe.second.paint)
+  suggestion.target == target
+    and every recipe in suggestion.recipes { recipe.answers(target.color, paper, paints) }
+}
+
+// There's a recipe for each pair of the paints, up to three. So one paint is enough for one.
+// Bare paper takes the place of them all, but isn't offered if there's no paint.
+spec fn are_enough(recipes: [Recipe], paint_count: Int) -> Bool {
+  if any recipe in recipes { recipe.coats.is_empty() } {
+    recipes.size == 1 and paint_count > 0
+  } else {
+    recipes.size == min(paint_count * (paint_count + 1) / 2, 3)
   }
 }
 
-// Whether one paint under another comes no closer than `look` at any strengths, nor as close with
-// strengths that add up to less than `used`.
-spec fn is_unbeaten(
-  look: Oklab,
-  used: Int,
-  paper: Color,
-  under: Paint,
-  over: Paint,
-  wanted: Oklab,
-) -> Bool {
-  every first: Strength, second: Strength {
+// Whether one paint under another ranks no better than this at any strengths. If they're the same
+// paint, nor does one wash of it.
+spec fn is_unbeaten(rank: Rank, paper: Color, under: Paint, over: Paint, wanted: Oklab) -> Bool {
+  (every first: Strength, second: Strength {
     look_of(paper, Coat { paint: under, strength: first }, Coat { paint: over, strength: second })
         is some(rival)
-      and (look.squared_distance(wanted), used) <= (rival.squared_distance(wanted), first + second)
+      and rank <= (rival.squared_distance(wanted), first + second, 2)
+  })
+    and if under == over {
+      every strength: Strength {
+        lone_look_of(paper, Coat { paint: under, strength }) is some(rival)
+          and rank <= (rival.squared_distance(wanted), strength, 1)
+      }
+    }
+}
+
+spec fn Recipe.rank(self, look: Oklab, wanted: Oklab) -> Rank {
+  match @coats {
+    [] => (look.squared_distance(wanted), 0, 0)
+    [only] => (look.squared_distance(wanted), only.strength, 1)
+    [first, second, ..] => (look.squared_distance(wanted), first.strength + second.strength, 2)
   }
 }
 
 spec fn Recipe.holds_off(self, paper: Color, under: Paint, over: Paint, wanted: Oklab) -> Bool {
-  look_of(paper, @first, @second) is some(look)
-    and is_unbeaten(look, @first.strength + @second.strength, paper, under, over, wanted)
+  plain_look_of(@color) is some(look)
+    and is_unbeaten(@rank(look, wanted), paper, under, over, wanted)
 }
 
 spec fn Recipe.is_made_of(self, one: Paint, other: Paint) -> Bool {
-  (@first.paint == one and @second.paint == other)
-    or (@first.paint == other and @second.paint == one)
+  @coats.first() is some(under)
+    and @coats.last() is some(over)
+    and ((under.paint == one and over.paint == other)
+      or (under.paint == other and over.paint == one))
 }
 
-// No two washes of these paints beat a recipe, unless an earlier recipe has those two paints.
+// No wash or two of these paints beat a recipe, unless an earlier recipe has that pair of paints.
 spec fn are_closest(recipes: [Recipe], paper: Color, paints: [Paint], wanted: Oklab) -> Bool {
   every place, recipe in recipes {
     every under in paints {
@@ -329,21 +419,22 @@ spec fn are_closest(recipes: [Recipe], paper: Color, paints: [Paint], wanted: Ok
   }
 }
 
-spec fn is_as_close(color: Color, rival: Color, wanted: Oklab) -> Bool {
-  Oklab(color).squared_distance(wanted) <= Oklab(rival).squared_distance(wanted)
-}
-
-spec fn is_as_close_as_fewer_washes(
-  color: Color,
-  paper: Color,
-  paints: [Paint],
-  wanted: Oklab,
-) -> Bool {
-  is_as_close(color, paper, wanted) and every paint in paints {
-    every strength: Strength {
-      is_as_close(color, one_wash(paper, Coat { paint, strength }), wanted)
+// Whether no one wash comes closer than the recipe, and it's bare paper unless it's closer than
+// that.
+spec fn Recipe.is_worth_laying(self, paper: Color, paints: [Paint], wanted: Oklab) -> Bool {
+  plain_look_of(@color) is some(look)
+    and plain_look_of(paper) is some(bare)
+    and (if @coats.is_empty() {
+      look == bare
+    } else {
+      look.squared_distance(wanted) < bare.squared_distance(wanted)
+    })
+    and every paint in paints {
+      every strength: Strength {
+        lone_look_of(paper, Coat { paint, strength }) is some(rival)
+          and look.squared_distance(wanted) <= rival.squared_distance(wanted)
+      }
     }
-  }
 }
 
 spec fn has_no_repeats(paints: [Paint]) -> Bool {
@@ -355,7 +446,9 @@ spec fn has_no_repeats(paints: [Paint]) -> Bool {
 spec fn use_different_pairs(recipes: [Recipe]) -> Bool {
   every later, recipe in recipes {
     every earlier in 0..later {
-      not recipes[earlier].is_made_of(recipe.first.paint, recipe.second.paint)
+      recipe.coats.first() is some(under)
+        and recipe.coats.last() is some(over)
+        and not recipes[earlier].is_made_of(under.paint, over.paint)
     }
   }
 }

@@ -12,9 +12,7 @@ const palette = """
 
 fn sheet_with(entries: Str) -> Sheet { reading.read_sheet("{palette}\n{entries}") }
 
-fn names(recipe: Recipe) -> List<Text> {
-  [recipe.first.paint.name, recipe.second.paint.name].sorted()
-}
+fn names(recipe: Recipe) -> List<Text> { recipe.coats.map(coat => coat.paint.name).sorted() }
 
 test "a color that two washes make is matched exactly, in the right order" {
   var sheet = sheet_with("")
@@ -26,7 +24,7 @@ test "a color that two washes make is matched exactly, in the right order" {
   sheet.targets.push(Target { name: "moss", color: color_on(sheet.paper.color, coats) })
   best = suggest(sheet)[0].recipes[0]
   expect best.miss == 0 and best.color == sheet.targets[0].color
-  expect [best.first.paint, best.second.paint] == [coats[0].paint, coats[1].paint]
+  expect best.coats.map(coat => coat.paint) == [coats[0].paint, coats[1].paint]
 }
 
 test "a paint that she doesn't own is left out, though it would be perfect" {
@@ -35,53 +33,108 @@ test "a paint that she doesn't own is left out, though it would be perfect" {
   expect recipes.all(recipe => not names(recipe).has("viridian") and recipe.miss > 20)
 }
 
-test "one paint is used twice, and with none there's no recipe" {
-  start = "paper 1 1 white\ntarget rose pink\npaint madder over-white #c42a52 over-black #1e050b"
-  expect suggest(reading.read_sheet(start))[0].recipes.map(names) == [["madder", "madder"]]
+test "one paint is used once, twice or not at all, and with none there's no recipe" {
+  (color, used) = each(("pink", 1), ("#900020", 2), ("white", 0))
+  start = "paper 1 1 white\ntarget a {color}\npaint madder over-white #c42a52 over-black #1e050b"
+  expect suggest(reading.read_sheet(start))[0].recipes.map(names)
+    == [List.filled(used, Text("madder"))]
   expect suggest(reading.read_sheet(start + " unowned"))[0].recipes.is_empty()
 }
 
-test "of recipes that look the same, the one with the least paint wins" {
+test "bare paper wins a tie with any wash" {
   text = "paper 1 1 white\npaint gum over-white white over-black black\ntarget snow white"
   best = suggest(reading.read_sheet(text))[0].recipes[0]
-  expect (best.first.strength, best.second.strength, best.miss) == (1, 1, 0)
+  expect best.coats.is_empty() and best.miss == 0
+}
+
+test "of equally close recipes, less paint wins, then one wash, then the paint listed first" {
+  // A thick enough wash of either hides the paper, so many recipes are exact.
+  study = reading.read_sheet("""
+    paper 1 1 white
+    paint ink over-white #101010 over-black #101010
+    paint soot over-white #101010 over-black #101010
+    target night #101010
+    """)
+  recipes = suggest(study)[0].recipes
+  expect recipes.map(names) == [["ink"], ["soot"], ["ink", "soot"]]
+  expect recipes.all(recipe => recipe.miss == 0)
+
+  least = recipes[0].coats[0].strength
+  expect recipes.all(recipe => recipe.coats.sum(coat => coat.strength) == least)
+  thinner = Coat { paint: study.paints[0], strength: least - 1 }
+  expect color_on(study.paper.color, [thinner]) != study.targets[0].color
+}
+
+// Every way to lay a pair of paints. Of those that tie in all else, the earlier one wins.
+fn ways_to_lay(one: Paint, other: Paint) -> List<List<Coat>> {
+  var ways = List<List<Coat>>()
+  for (under, over) in [(one, other), (other, one)] {
+    for first in 1..=100 {
+      for second in 1..=100 {
+        ways.push([Coat { paint: under, strength: first }, Coat { paint: over, strength: second }])
+      }
+    }
+
+    if one == other {
+      for strength in 1..=100 { ways.push([Coat { paint: one, strength }]) }
+      break
+    }
+  }
+
+  ways
 }
 
 test "the recipes are those that trying everything would find" {
   set_time_limit(120s)
-  sheet = sheet_with(
-    "target a #6b5b8a\ntarget b #7a8f45\ntarget c #00ffff\ntarget d black\ntarget e white"
-  )
-  owned = sheet.paints[..3]
+  sheet = sheet_with("""
+    target a #6b5b8a
+    target b #7a8f45
+    target c #00ffff
+    target d black
+    target e white
+    target f #8fa4d0
+    target g #faf5ea
+    target h #fbf7e8
+    """)
+  (paper, owned) = (sheet.paper.color, sheet.paints[..3])
+  wanted = sheet.targets.map(target => Oklab(target.color))
 
-  // For each target, the least miss of each pair of paints.
-  var least = List.filled(sheet.targets.size, Map<List<Text>, Int>())
-  for under in owned {
-    for over in owned {
-      pair = [under.name, over.name].sorted()
-      for strengths in 0..10_000 {
-        first = Coat { paint: under, strength: strengths / 100 + 1 }
-        second = Coat { paint: over, strength: strengths % 100 + 1 }
-        color = color_on(sheet.paper.color, [first, second])
-        for at, target in sheet.targets {
-          edit miss = least[at].get_or_insert(pair, Int.max_value())
-          miss = min(miss, difference.tenths_apart(color, target.color))
-        }
+  // For each target, the best way to lay each pair of paints, with its distance and its cost.
+  var best = List.filled(wanted.size, List<((Int, Int, Int), List<Coat>)>())
+  for one in 0..3 {
+    for other in one..3 {
+      ways = ways_to_lay(owned[one], owned[other])
+      looks = ways.map(coats => Oklab(color_on(paper, coats)))
+      for at, look in wanted {
+        scores = List.filled_by(ways.size, way => {
+          (
+            Int(looks[way].squared_distance(look)),
+            ways[way].sum(coat => Int(coat.strength)),
+            Int(ways[way].size),
+          )
+        })
+
+        way = scores.find_min_by(score => score) else panic("there are ways")
+        best[at].push((scores[way], ways[way]))
       }
     }
   }
 
   for at, suggestion in suggest(sheet) {
-    expect suggestion.recipes.map(recipe => Int(recipe.miss)) == least[at].values().sorted()[..3]
-    expect Set.of(suggestion.recipes.map(names)).size == 3
+    few = best[at].sorted_by(((score, _)) => score)[..3]
+    is_bare = Oklab(paper).squared_distance(wanted[at]) <= few[0].0.0
+    expected: List<List<Coat>> = if is_bare { [[]] } else { few.map(((_, coats)) => coats) }
+    expect suggestion.recipes.map(recipe => recipe.coats) == expected
+    expect suggestion.recipes.map(recipe => recipe.miss) == expected.map(
+      coats => difference.tenths_apart(color_on(paper, coats), sheet.targets[at].color)
+    )
   }
 }
 
 test "painting a recipe gives about the color that it promised" {
   target = "target wanted {each("#6b5b8a", "#7a8f45", "#e8a070")}"
   best = suggest(sheet_with(target))[0].recipes[0]
-  washes =
-    [best.first, best.second].map(coat => "wash {coat.paint.name} {coat.strength} circle 0,0 999")
+  washes = best.coats.map(coat => "wash {coat.paint.name} {coat.strength} circle 0,0 999")
   pixels = painting.paint(sheet_with(washes.join("\n"))).pixels
   average = colors.rgb(
     u8(pixels.sum(color => Int(color.red())) / pixels.size),

@@ -21,8 +21,8 @@ pub fn heading(suggestion: Suggestion) -> Text {
 }
 
 pub fn steps(recipe: Recipe) -> Text {
-  (first, second) = (recipe.first, recipe.second)
-  "{first.paint.name} {first.strength}, then {second.paint.name} {second.strength}"
+  if recipe.coats.is_empty() { return "bare paper" }
+  recipe.coats.map(coat => "{coat.paint.name} {coat.strength}").join(", then ")
 }
 
 pub fn outcome(recipe: Recipe) -> Text {

@@ -14,9 +14,9 @@ test "every recipe shows its miss, however large or small" {
     """)
     == """
       snow #ffffff
-        gum 1, then gum 1: #ffffff misses by 0.0 (exact)
+        bare paper: #ffffff misses by 0.0 (exact)
       soot #000000
-        gum 1, then gum 1: #ffffff misses by 100.0 (clearly different)
+        bare paper: #ffffff misses by 100.0 (clearly different)
 
       """
 }
@@ -48,7 +48,7 @@ test "the example gives the recipes that the README begins to show" {
     apricot #eea86c
       madder 19, then weld 31: #eda86d misses by 0.2 (hard to tell apart)
       weld 9, then sienna 27: #e0ad72 misses by 2.4 (close)
-      sienna 1, then sienna 30: #dda87c misses by 3.2 (close)
+      sienna 31: #dda87c misses by 3.2 (close)
     turquoise #30c0d8
       malachite 29, then lapis 12: #7bb5b4 misses by 6.6 (clearly different)
       malachite 37, then indigo 6: #77b9a5 misses by 7.9 (clearly different)
@@ -68,17 +68,23 @@ test "following a printed recipe gives its printed color and miss" (
     paint chalk over-white #fffff0 over-black #d0d0c0
     target wanted rgb({wanted[0]},{wanted[1]},{wanted[2]})
     """)
-  printed = report(recipes.suggest(study)).replace(",", "").replace(":", "")
-  lines = printed.lines()
-  expect lines.size == 4
+  lines = report(recipes.suggest(study)).lines().map(line => Text(line))
+  expect lines.size == if lines[1].starts_with("  bare paper: ") { 2 } else { 4 }
   for line in lines[1..] {
-    [under, first, "then", over, second, color, "misses", "by", miss, ..] =
-      line.words().list() else panic("'{line}' isn't a recipe")
-    coats = [(under, first), (over, second)].map(((name, strength)) => recipes.Coat {
-      paint: study.paints.first_where(paint => paint.name == name) else panic("no such paint"),
-      strength: strength.to_int() else panic("no strength"),
-    })
+    (named, some(rest)) = line.trim().cut(':') else panic("'{line}' isn't a recipe")
+    [color, "misses", "by", miss, ..] = rest.words().list() else panic("'{line}' has no miss")
+    var coats = List<recipes.Coat>()
+    if named != "bare paper" {
+      for step in named.split_text(", then ") {
+        [name, strength] = step.words().list() else panic("'{step}' isn't a wash")
+        coats.push(recipes.Coat {
+          paint: study.paints.first_where(paint => paint.name == name) else panic("no such paint"),
+          strength: strength.to_int() else panic("no strength"),
+        })
+      }
+    }
 
+    expect coats.size <= 2
     made = recipes.color_on(study.paper.color, coats)
     expect colors.parse(color) == made
     expect miss == (F64(difference.tenths_apart(made, study.targets[0].color)) / 10).to_fixed(1)

@@ -22,14 +22,24 @@ fn target_label(paper: Color, x: Int, y: Int) -> Html {
   "<text x='{x}' y='{y}' fill='{ink}' font-size='11'>target</text>"
 }
 
-// On a scrap of the paper, the two washes overlap as she would test them. The target lies against
-// the overlap with no gap, where the eye is best at seeing a difference.
+// Two washes overlap, as she would test them.
+fn washes(recipe: Recipe, paper: Color, x: Int, y: Int) -> List<Html> {
+  match recipe.coats {
+    [] => []
+    [_] => [patch(x + 48, y + 10, 184, 56, recipe.color)]
+    [first, second] => [
+      patch(x + 12, y + 10, 184, 56, color_on(paper, [first])),
+      patch(x + 84, y + 20, 184, 56, color_on(paper, [second])),
+      patch(x + 84, y + 20, 112, 46, recipe.color),
+    ]
+    else => panic("a recipe has at most two washes")
+  }
+}
+
+// The washes are on a scrap of the paper. The target lies against the color that they make with no
+// gap, where the eye is best at seeing a difference.
 fn card(recipe: Recipe, paper: Color, x: Int, y: Int) -> Html {
-  parts = [
-    patch(x, y, 280, 116, paper),
-    patch(x + 12, y + 10, 184, 56, color_on(paper, [recipe.first])),
-    patch(x + 84, y + 20, 184, 56, color_on(paper, [recipe.second])),
-    patch(x + 84, y + 20, 112, 46, recipe.color),
+  parts = [patch(x, y, 280, 116, paper)] + washes(recipe, paper, x, y) + [
     patch(x + 104, y + 66, 72, 40, recipe.target),
     target_label(paper, x + 182, y + 102),
     label(x, y + 134, report.steps(recipe)),

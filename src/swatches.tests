@@ -12,19 +12,26 @@ fn suggestions_for(entries: Str) -> List<Suggestion> {
 
 const cream = colors.rgb(0xfb, 0xf7, 0xec)
 
-test "every recipe is drawn in its own color beside its target, with its miss" {
-  suggestions = suggestions_for("target apricot #eea86c\ntarget sky #80c0ff")
+// The height and the color of each patch on a card, in the order that they're drawn.
+fn patches_on(card: Str) -> List<Text> {
+  card.cut_text("</g>").0.split_text("<rect").list()[1..].map(element => {
+    fill = element.cut_text("fill='").1 else panic("a patch has a color")
+    "{number_after(element, "height='")} {fill[..7]}"
+  })
+}
+
+test "every recipe is drawn beside its target, with just the washes that it names and its miss" {
+  suggestions = suggestions_for("target apricot #eea86c\ntarget sky #80c0ff\ntarget snow white")
   cards = svg(suggestions, cream).split_text("<g>").list()[1..].map(text => Text(text))
   all_recipes = suggestions.flat_map(suggestion => suggestion.recipes)
-  expect cards.size == 6 and all_recipes.size == 6
+  expect cards.size == 7 and all_recipes.size == 7
+  expect Set.of(all_recipes.map(recipe => recipe.coats.size)).size == 3
   for at, recipe in all_recipes {
-    expect cards[at].contains("height='46' fill='{hex(recipe.color)}'")
-    expect cards[at].contains("height='40' fill='{hex(recipe.target)}'")
-    expect cards[at].contains("height='116' fill='#fbf7ec'")
-    for coat in [recipe.first, recipe.second] {
-      expect cards[at].contains("height='56' fill='{hex(color_on(cream, [coat]))}'")
-    }
-
+    var expected: List<Text> = ["116 #fbf7ec"]
+    for coat in recipe.coats { expected.push("56 {hex(color_on(cream, [coat]))}") }
+    if recipe.coats.size == 2 { expected.push("46 {hex(recipe.color)}") }
+    expected.push("40 {hex(recipe.target)}")
+    expect patches_on(cards[at]) == expected
     expect cards[at].contains(report.steps(recipe))
     expect cards[at].contains("misses by {(F64(recipe.miss) / 10).to_fixed(1)} ")
   }

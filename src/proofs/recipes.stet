@@ -1,18 +1,22 @@
 // Why the search finds the closest recipes: it tries every strength of each pair of paints in both
-// orders, keeps the best of each pair, and then takes the closest few of those.
+// orders, and of each paint alone. It keeps the best of each pair, and then takes the closest few.
 part of recipes
 
 // Whether it has the look that these paints really make at its strengths.
 spec fn Trial.is_real(self, paper: Color, under: Paint, over: Paint) -> Bool {
-  look_of(paper, Coat { paint: under, strength: @first }, Coat { paint: over, strength: @second })
-    == some(@look)
+  first = Coat { paint: under, strength: @first }
+  if @second is some(strength) {
+    look_of(paper, first, Coat { paint: over, strength }) == some(@look)
+  } else {
+    under == over and lone_look_of(paper, first) == some(@look)
+  }
 }
 
 // Whether they're real, and their strengths count up from 1 and 1 without skipping any.
 spec fn are_in_turn(trials: [Trial], paper: Color, under: Paint, over: Paint) -> Bool {
   every at, trial in trials {
     trial.first == at / 100 + 1
-      and trial.second == at % 100 + 1
+      and trial.second == some(at % 100 + 1)
       and trial.is_real(paper, under, over)
   }
 }
@@ -25,7 +29,8 @@ spec fn Choice.is_for(self, one: Int, other: Int) -> Bool {
   (@under == one and @over == other) or (@under == other and @over == one)
 }
 
-// Whether they're every strength of one paint under every strength of another.
+// Whether they're every strength of one paint under every strength of another, and then, if it's
+// the same paint, every strength of it alone.
 spec fn are_exhaustive(
   choices: [Choice],
   paper: Color,
@@ -33,17 +38,23 @@ spec fn are_exhaustive(
   under: Size,
   over: Size,
 ) -> Bool {
-  choices.size == 100 * 100 and every at, choice in choices {
-    choice.under == under
-      and choice.over == over
-      and choice.is_real(paper, owned)
-      and choice.trial.first == at / 100 + 1
-      and choice.trial.second == at % 100 + 1
-  }
+  under < owned.size
+    and over < owned.size
+    and choices.size == 100 * 100 + (if owned[under] == owned[over] { 100 } else { 0 })
+    and every at, choice in choices {
+      choice.under == under
+        and choice.over == over
+        and choice.is_real(paper, owned)
+        and if at < 100 * 100 {
+          choice.trial.first == at / 100 + 1 and choice.trial.second == some(at % 100 + 1)
+        } else {
+          choice.trial.first == at - 100 * 100 + 1 and choice.trial.second is none
+        }
+    }
 }
 
 spec fn Trial.holds_off(self, paper: Color, under: Paint, over: Paint, wanted: Oklab) -> Bool {
-  is_unbeaten(@look, @first + @second, paper, under, over, wanted)
+  is_unbeaten(@rank(wanted), paper, under, over, wanted)
 }
 
 spec fn Choice.is_best_of_its_pair(self, paper: Color, owned: [Paint], wanted: Oklab) -> Bool {
@@ -71,10 +82,20 @@ proof fn best_tried_is_unbeaten(
       paper,
       Coat { paint: owned[under], strength: first },
       Coat { paint: owned[over], strength: second },
-    ) is some(rival) and best.rank(wanted) <= (rival.squared_distance(wanted), first + second)
+    ) is some(rival) and best.rank(wanted) <= (rival.squared_distance(wanted), first + second, 2)
   } by {
     trial = tried[100 * (first - 1) + second - 1].trial
-    prove trial.first == first and trial.second == second
+    prove trial.first == first and trial.second == some(second)
+  }
+
+  if owned[under] == owned[over] {
+    prove every strength: Strength {
+      lone_look_of(paper, Coat { paint: owned[under], strength }) is some(rival)
+        and best.rank(wanted) <= (rival.squared_distance(wanted), strength, 1)
+    } by {
+      trial = tried[100 * 100 + strength - 1].trial
+      prove trial.first == strength and trial.second is none
+    }
   }
 }
 
@@ -179,14 +200,51 @@ proof fn closest_of_every_pair_win(
 // Whether each recipe has its choice's paints and strengths.
 spec fn follow(recipes: [Recipe], choices: [Choice], owned: [Paint]) -> Bool {
   recipes.size == choices.size and every at, choice in choices {
-    owned.get(choice.under) == some(recipes[at].first.paint)
-      and owned.get(choice.over) == some(recipes[at].second.paint)
-      and recipes[at].first.strength == choice.trial.first
-      and recipes[at].second.strength == choice.trial.second
+    coats = recipes[at].coats
+    coats.size == (if choice.trial.second is none { 1 } else { 2 })
+      and owned.get(choice.under) == some(coats[0].paint)
+      and coats[0].strength == choice.trial.first
+      and if choice.trial.second is some(second) {
+        owned.get(choice.over) == some(coats[1].paint) and coats[1].strength == second
+      }
   }
 }
 
-proof fn winners_make_the_closest_recipes(
+spec fn has_look(color: Color, look: Oklab) -> Bool { plain_look_of(color) == some(look) }
+
+// What `suggest` claims of one target's recipes, besides how they're made.
+spec fn are_the_best(recipes: [Recipe], paper: Color, owned: [Paint], wanted: Oklab) -> Bool {
+  are_enough(recipes, owned.size)
+    and are_closest(recipes, paper, owned, wanted)
+    and (if recipes.first() is some(best) { best.is_worth_laying(paper, owned, wanted) })
+    and if has_no_repeats(owned) { use_different_pairs(recipes) }
+}
+
+proof fn bare_paper_is_the_best(
+  recipes: [Recipe],
+  bare: Oklab,
+  choices: [Choice],
+  paper: Color,
+  owned: [Paint],
+  wanted: Oklab,
+) {
+  require are_winners(choices, paper, owned, wanted) and has_look(paper, bare)
+  require recipes is [only] and only.coats.is_empty() and only.color == paper
+  require choices.first() is some(best)
+    and bare.squared_distance(wanted) <= best.trial.look.squared_distance(wanted)
+  claim are_the_best(recipes, paper, owned, wanted)
+
+  prove every under in owned {
+    every over in owned { choices[0].trial.holds_off(paper, under, over, wanted) }
+  }
+
+  prove recipes[0].rank(bare, wanted) <= choices[0].trial.rank(wanted)
+  prove every under in owned {
+    every over in owned { recipes[0].holds_off(paper, under, over, wanted) }
+  }
+}
+
+proof fn followers_are_the_closest(
   recipes: [Recipe],
   choices: [Choice],
   paper: Color,
@@ -194,11 +252,22 @@ proof fn winners_make_the_closest_recipes(
   wanted: Oklab,
 ) {
   require are_winners(choices, paper, owned, wanted) and follow(recipes, choices, owned)
+  require every recipe in recipes { is_made_by(recipe.color, paper, recipe.coats) }
+  claim every at, recipe in recipes { has_look(recipe.color, choices[at].trial.look) }
   claim are_closest(recipes, paper, owned, wanted)
   claim if has_no_repeats(owned) { use_different_pairs(recipes) }
 
+  prove every at, recipe in recipes { plain_look_of(recipe.color) == some(choices[at].trial.look) }
+
   prove every at, recipe in recipes {
-    look_of(paper, recipe.first, recipe.second) == some(choices[at].trial.look)
+    recipe.rank(choices[at].trial.look, wanted) == choices[at].trial.rank(wanted)
+  }
+
+  prove every at, recipe in recipes {
+    recipe.coats.first() is some(under)
+      and recipe.coats.last() is some(over)
+      and under.paint == owned[choices[at].under]
+      and over.paint == owned[choices[at].over]
   }
 
   prove every at, choice in choices {
@@ -207,5 +276,29 @@ proof fn winners_make_the_closest_recipes(
         if choice.is_for(one, other) { recipes[at].is_made_of(owned[one], owned[other]) }
       }
     }
+  }
+}
+
+proof fn winners_make_the_best_recipes(
+  recipes: [Recipe],
+  bare: Oklab,
+  choices: [Choice],
+  paper: Color,
+  owned: [Paint],
+  wanted: Oklab,
+) {
+  require are_winners(choices, paper, owned, wanted) and has_look(paper, bare)
+  require follow(recipes, choices, owned)
+  require every recipe in recipes { is_made_by(recipe.color, paper, recipe.coats) }
+  require if choices.first() is some(best) {
+    best.trial.look.squared_distance(wanted) < bare.squared_distance(wanted)
+  }
+
+  claim are_the_best(recipes, paper, owned, wanted)
+
+  followers_are_the_closest(recipes, choices, paper, owned, wanted)
+  if choices.first() is some(best) {
+    prove every paint in owned { best.trial.holds_off(paper, paint, paint, wanted) }
+    prove recipes[0].is_worth_laying(paper, owned, wanted)
   }
 }
