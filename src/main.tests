@@ -188,3 +188,20 @@ test "the paper is left bare where the faintest wash would be too dark" with sce
       """,
   )
 }
+
+test "a typo in a color is a mistake, and doesn't change the paint" with scenarios {
+  with_tool(() => {
+    write_file(
+      "study.txt",
+      """
+        paper 20 20 white
+        paint madder over-white rgb(300,42,82) over-black #1e050b
+        target rose #e8a0b0
+        """,
+    )
+    outcome = run_command("study.txt out")
+    expect outcome.exit_code == 1 and outcome.stdout == ""
+    expect outcome.stderr.starts_with("watercolor: line 2: expected a number from 0 to 255")
+    expect read_file_bytes("out/painting.ppm") is none and read_file("out/swatches.svg") is none
+  })
+}
