@@ -151,3 +151,49 @@ test "an entry that an editor shows on its own line is never silently dropped" {
 }
 
 expect read_sheet("paper 4 5 white // converted twice\r\r\n\u{c}\n").paper.height == 5
+
+// Each place for a number in a color, and the most that it may be. The least is 0.
+table Slot         | form: Str              | most: Int {
+  red              | "rgb(_,2,3)"           | 255
+  green            | "RGB(1,_,3)"           | 255
+  blue             | "rgba(1%,2,_,1)"       | 255
+  red_share        | "rgba(_%,2%,3%)"       | 100
+  green_share      | "rgb(1,_%,3)"          | 100
+  blue_share       | "Rgb(1%,2%,_%,100%)"   | 100
+  saturation       | "hsl(400,_%,50%)"      | 100
+  lightness        | "HSLA(-9deg,50%,_%,1)" | 100
+  plain_saturation | "hsla(9,_,50)"         | 100
+  plain_lightness  | "hsl(9,50,_)"          | 100
+}
+
+fn expect_read_only_if(is_right: Bool, color: Str) {
+  (before, entry) = each(
+    ("// a study", "paper 9 9 {color}"),
+    ("paper 9 9 white", "paint x over-white {color} over-black black"),
+    ("paper 9 9 white", "paint x over-white white over-black {color}"),
+    ("paper 9 9 white", "target a {color}"),
+  )
+  if is_right {
+    expect read_sheet("{before}\n{entry}") succeeds
+  } else {
+    expect read_sheet("{before}\n{entry}") fails Mistake { line: 2, .. }
+  }
+}
+
+test "a color is read only if each of its numbers is in range" (slot: Slot, drawn: i16) {
+  tenths = each(Int(drawn), -1, 0, 10 * slot.most, 10 * slot.most + 1)
+  number = each("{F64(tenths) / 10}", "{tenths}e-1")
+  expect_read_only_if(0 <= tenths <= 10 * slot.most, slot.form.replace("_", number))
+}
+
+// Less than that isn't solid, and more is out of range.
+test "an opacity has to be just 1, or 100%" (drawn: i16) {
+  hundredths = each(Int(drawn), 99, 100, 101)
+  opacity = each("{F64(hundredths) / 100}", "{hundredths}%")
+  color = each("rgba(1,2,3,{opacity})", "rgb(1,2,3,{opacity})", "hsla(1,2%,3%,{opacity})")
+  expect_read_only_if(hundredths == 100, color)
+}
+
+test "a hue may be any angle" (hue: i32) {
+  expect_read_only_if(true, "hsl({hue}{each("", "deg", "grad", "rad", "turn")},50%,50%)")
+}
