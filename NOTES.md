@@ -1,9 +1,5 @@
 # Notes
 
-## Open questions
-The spec is a short brief. These are the readings that were chosen, for the owner to confirm.
-- **Is `rgb(300,0,0)` a mistake?** Not now. It's taken as 255, as in CSS, without a word.
-
 ## Rules that must always hold
 1. What I reserve as bare paper stays exactly the paper's color, and a reserved stroke is bare from end to end.
 2. Settling only moves pigment around inside a wash. Not one grain is lost or made.
@@ -27,6 +23,7 @@ The spec is a short brief. These are the readings that were chosen, for the owne
 - Where an outline crosses itself, a part that it encloses twice is outside it.
 - Every side of an outline is an edge, even where it runs back along itself. So a ring that's written as one polygon dries with a dark seam where it's joined.
 - A paint that's lighter over black than over white, in red, green or blue, is refused, since the model has no such paint.
+- A color has to be solid, so an opacity such as 0.5 is refused, though it's in range.
 - A sheet is UTF-8 text. The first line that isn't is reported as a mistake.
 - Lines end with LF or CR LF. Any other line break inside a line is a mistake, even in a comment, where it would hide the next entry.
 - Coordinates and lengths go up to a million, so a shape may run far off the paper.

@@ -197,3 +197,17 @@ test "an opacity has to be just 1, or 100%" (drawn: i16) {
 test "a hue may be any angle" (hue: i32) {
   expect_read_only_if(true, "hsl({hue}{each("", "deg", "grad", "rad", "turn")},50%,50%)")
 }
+
+test "a number that's out of range is named, along with its range" {
+  expect complaint("target a rgb(300,42,82)")
+    == "expected a number from 0 to 255 in 'rgb(300,42,82)', but found '300'"
+  expect complaint("target a hsl(300,42%,820%)")
+    == "expected a percentage from 0 to 100 in 'hsl(300,42%,820%)', but found '820%'"
+}
+
+// Their ranges aren't checked, so they mustn't start to be read unnoticed.
+test "a color's other forms can't be written as one word" {
+  function = each("hwb(", "lab(", "lch(", "oklab(", "oklch(", "color(srgb,")
+  numbers = each("300,0,0", "300,0%,0%", "300+0+0", "300%0%0%")
+  expect complaint("target a {function}{numbers})").starts_with("expected a solid color")
+}

@@ -64,11 +64,38 @@ pub fn Words.option(edit self, keyword: Str, low: Int, high: Int) -> Int? {
 
 pub fn Words.length(edit self, what: Str) -> F64 { F64(@number(what, 1, max_length)) }
 
+// The most that a number may be, at its place in `rgb` or `hsl`.
+table most_in_color(is_hsl: Bool, place: Int, is_percentage: Bool) -> Int? {
+  true  | 0 | _     => none  // A hue may be any angle.
+  _     | _ | true  => 100
+  _     | 3 | false => 1    // Opacity.
+  true  | _ | false => 100  // Saturation or lightness.
+  false | _ | false => 255
+}
+
+// `colors.parse` clamps a number that's out of range, which would hide a typo. Of the functions
+// that it reads, only `rgb` and `hsl` can be written as one word, and then with commas.
+fn check_ranges(color: Str) {
+  (function, some(numbers)) = color.trim_suffix(")").cut('(') else return
+  is_hsl = function.lower_ascii().starts_with("hsl")
+  for place, written in numbers.split(',').list() {
+    is_percentage = written.ends_with("%")
+    most = most_in_color(is_hsl, place, is_percentage) else continue
+    if written.trim_suffix("%").to_float() is some(number) and 0 <= number <= F64(most) { continue }
+
+    what = if is_percentage { "a percentage" } else { "a number" }
+    fail unexpected(written, "{what} from 0 to {most} in '{color}'")
+  }
+}
+
 pub fn Words.color(edit self) -> Color {
   wanted = "a solid color such as #2b4aa8"
   word = @next(wanted)
-  if colors.parse(word) is some(color) and color.alpha() == 255 { return color }
-  fail unexpected(word, wanted)
+  color = colors.parse(word) else fail unexpected(word, wanted)
+  if color.alpha() != 255 { fail unexpected(word, wanted) }
+
+  check_ranges(word)
+  color
 }
 
 fn parse_coordinate(text: Str) -> F64? {
