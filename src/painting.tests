@@ -1,3 +1,5 @@
+import math { tau }
+import vectors { vec2 }
 import ./reading
 
 const paints = """
@@ -344,5 +346,33 @@ test "a wider reserved stroke is bare at its tips too" {
   picture = painted("200 40 white", "wash lapis 50 circle 0,0 999\nreserve stroke 2 10,20 190,20")
   for x in 10..190 {
     expect picture.at(x, 19) == white and picture.at(x, 20) == white
+  }
+}
+
+// One wash of the owner's lapis on square white paper, which other entries can follow.
+fn lapis_study(side: Int, wash: Str) -> Painting {
+  paint(reading.read_sheet("""
+    paper {side} {side} white
+    paint lapis over-white #2440a8 over-black #0a1238
+    wash lapis {wash}
+    """))
+}
+
+fn Painting.distance_from_middle(self, pixel: Int) -> F64 {
+  (@paper.center_of(pixel) - vec2(F64(@paper.width), F64(@paper.height)) / 2).length()
+}
+
+test "all of a traced reserve stays bare" {
+  set_time_limit(120s)
+  points = List.filled_by(400, at => {
+    angle = tau * F64(at) / 400
+    "{(300 + 280 * angle.cos()).round()},{(300 + 280 * angle.sin()).round()}"
+  })
+
+  picture = lapis_study(600, "50 circle 0,0 999\nreserve blob {points.join(" ")}")
+  for pixel, color in picture.pixels {
+    distance = picture.distance_from_middle(pixel)
+    if distance <= 278 { expect color == white }
+    if distance >= 282 { expect color != white }
   }
 }

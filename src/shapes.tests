@@ -270,3 +270,11 @@ test "a painted stroke tapers to a fifth of its width, however thin" (width: Wid
   expect mark.depth(vec2(5, 20)).is_near(F64(width) / 10, 1e-9)
   expect mark.depth(vec2(20, 20)).is_near(F64(width) / 2, 1e-9)
 }
+
+test "a shape keeps every one of its points, however many there are" {
+  points: Corners = List.filled_by(each(3, 400, 20_000), at => vec2(F64(at), F64(at * at % 7)))
+  closed = points + [points[0]]
+  expect polygon(points).path() == closed
+  expect_no_detours(blob(points).path(), closed)
+  expect_no_detours(stroke(9, points).path(), points)
+}
