@@ -376,3 +376,12 @@ test "all of a traced reserve stays bare" {
     if distance >= 282 { expect color != white }
   }
 }
+
+test "a wide soft wash fades over its whole width, and then ends" {
+  set_time_limit(120s)
+  picture = lapis_study(600, "50 soft 120 circle 300,300 150")
+  expect picture.at(300, 115) != white
+  for pixel, color in picture.pixels {
+    if picture.distance_from_middle(pixel) > 275 { expect color == white }
+  }
+}

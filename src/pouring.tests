@@ -69,3 +69,29 @@ test "the band behind a rim gives up what the rim gains, so the middle keeps its
   expect (pulls.sum() / 2400).is_near(1, 0.001)
   expect edge_pull(999).is_near(1, 0.001)
 }
+
+type Softness = Int where 1 <= it <= 400
+
+// The paint creeps unevenly, so the fade may lie anywhere within its width of the shape's edge.
+test "a soft wash of any width is full inside its fade, absent outside it, and never cut short" (
+  softness: Softness,
+  pattern: Pattern,
+) {
+  study = reading.read_sheet("""
+    paper 1000 2 white
+    paint ink over-white navy over-black black
+    wash ink 100 soft {softness} {each("rectangle -999,-999 500,999", "circle -500,1 1000")}
+    """)
+  surface = Surface(study)
+  cells = pour(study.washes[0], surface, pattern)
+  expect cells == Brush { wash: study.washes[0], surface, pattern }.pour_row(0, 2000)
+
+  var grains = List.filled(2000, 0)
+  for cell in cells { grains[cell.pixel] = cell.grains }
+  for pixel, amount in grains {
+    if pixel % 1000 < 500 - softness - 4 { expect amount == 1000 }
+    if pixel % 1000 > 500 + softness + 4 { expect amount == 0 }
+  }
+
+  expect grains[..1000].count(amount => 0 < amount < 1000) >= softness / 3
+}
