@@ -385,3 +385,11 @@ test "a wide soft wash fades over its whole width, and then ends" {
     if picture.distance_from_middle(pixel) > 275 { expect color == white }
   }
 }
+
+test "a soft wash can be graded" {
+  picture = lapis_study(300, "80 to 0 soft 20 rectangle 50,50 250,250")
+  reds = [80, 220].map(
+    y => picture.pixels[300 * y + 100..300 * y + 200].sum(color => F64(color.red())) / 100
+  )
+  expect reds[0].is_near(69, 3) and reds[1].is_near(205, 3)
+}

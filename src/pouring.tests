@@ -95,3 +95,14 @@ test "a soft wash of any width is full inside its fade, absent outside it, and n
 
   expect grains[..1000].count(amount => 0 < amount < 1000) >= softness / 3
 }
+
+test "well inside its edge, a soft wash is graded just as a hard one is" (
+  top: Percent,
+  bottom: Percent,
+  softness: Softness,
+) {
+  shape = "rectangle -999,{-softness - 5} 999,{100 + softness + 5}"
+  soft = poured("{top} to {bottom} soft {softness} {shape}")
+  hard = poured("{top} to {bottom} {shape}")
+  expect soft.map(cell => (cell.pixel, cell.grains)) == hard.map(cell => (cell.pixel, cell.grains))
+}
