@@ -250,9 +250,7 @@ fn recipes_for(
   }
 
   var recipes = List<Recipe>()
-  for at, choice in choices {
-    invariant follow(recipes, choices[..at], owned)
-
+  for choice in choices {
     var coats: List<Coat> = [Coat { paint: owned[choice.under], strength: choice.trial.first }]
     if choice.trial.second is some(strength) {
       coats.push(Coat { paint: owned[choice.over], strength })

@@ -238,6 +238,7 @@ proof fn bare_paper_is_the_best(
     every over in owned { choices[0].trial.holds_off(paper, under, over, wanted) }
   }
 
+  // Bare paper is as close as that choice, and takes less paint.
   prove recipes[0].rank(bare, wanted) <= choices[0].trial.rank(wanted)
   prove every under in owned {
     every over in owned { recipes[0].holds_off(paper, under, over, wanted) }
