@@ -7,7 +7,8 @@ set -eu
   echo 'paper 6000 6000 #414243'
   for n in $(seq 10 39); do
     echo "paint p$n over-white #${n}c0$((99 - n)) over-black #000000 granulation 100"
-    echo "target t$n #80${n}80"
+    echo "target purple$n #80${n}80"
+    echo "target green$n #${n}3820"
   done
   echo 'wash p10 100 rectangle -1000000,-1000000 1000000,1000000'
   echo 'reserve rectangle 0,5999 6000,6000'
@@ -21,5 +22,8 @@ header_bytes=17
 [ "$(tail -c 18000 out/painting.ppm | grep -ao ABC | wc -l)" -eq 6000 ]
 [ "$(tail -c 36000 out/painting.ppm | grep -ao ABC | wc -l)" -eq 6000 ]
 
-[ "$(grep -c 'misses by' recipes.txt)" -eq 90 ]
-[ "$(grep -c 'misses by' out/swatches.svg)" -eq 90 ]
+# The paints are all green. So each green target gets three recipes, and each purple one bare paper.
+for file in recipes.txt out/swatches.svg; do
+  [ "$(grep -c 'misses by' $file)" -eq 120 ]
+  [ "$(grep -c 'bare paper' $file)" -eq 30 ]
+done
