@@ -5,9 +5,12 @@
 2. Settling only moves pigment around inside a wash. Not one grain is lost or made.
 3. A recipe uses only paints that I own.
 4. Every recipe shows how far it misses my target, and never claims to be closer than it is.
-5. Neither two washes of my paints, nor one, nor bare paper comes closer to the target than the first recipe.
+5. Neither two washes of my paints, nor one, nor bare paper comes closer to the target than the first recipe. For a passage, that's over its ground, and leaving it as it is takes the place of bare paper.
 6. At full strength, an even wash of a paint looks just as I recorded it, over white and over black.
-7. My sheet is never overwritten, and a mistake in it is reported with its line before anything is saved.
+7. My sheet is never overwritten, and a mistake in it is reported with its line before anything is printed, made or saved.
+8. A glaze paints exactly what its recipe's washes would paint if I wrote them out in its place.
+9. "As painted" never claims to be closer than the painting really is, just after that glaze dries.
+10. No glaze touches a reserve, or uses a paint that I don't own.
 
 ## Other rules
 - She owns every paint that she lists, unless she marks it `unowned`.
@@ -16,7 +19,7 @@
 - Rule 6 is for an even wash, as in a swatch. Settling lets more paper show on the bumps, so a dark paint at granulation 100 averages up to about 2 points lighter than she recorded it.
 - A pixel is reserved if its center is in a reserve or on its edge. A reserve's edge is exact, while a wash's wanders by a few pixels, as a hand's would.
 - Bare paper is one flat color. Its texture shows only through pigment.
-- The same sheet always gives the same pictures. Inserting a wash changes how the later ones wander and pool.
+- The same sheet always gives the same pictures. Inserting a wash changes how the later ones wander and pool, and so does each wash that a glaze lays.
 - A wash dries with a rim around a reserve, even if it's soft, and with none where it runs off the paper.
 - A stroke has its full width halfway along its length, and a fifth of that at each end. A reserved stroke is widened to 1.5 pixels wherever it would be narrower, so every pixel that its middle line crosses is bare. No other shape is widened.
 - In a blob or a stroke, a point that's written twice running counts once. So does a blob's first point, if it's written again at the end.
@@ -30,7 +33,11 @@
 - A recipe is one wash or two, and its strengths are whole numbers from 1 to 100. Of two equally close recipes, the one whose strengths add up to less wins, and then one wash beats two. Closeness goes by the distance, and not by the rounded miss that's shown.
 - A recipe may use one paint for both of its washes.
 - The distance in rules 4 and 5 is measured once each color has been placed in Oklab to a thousandth of a point. So a miss can be up to 0.002 less than the unrounded distance.
-- A recipe's color and its swatch are for even washes on the sheet's paper, without grain or rims. The swatch draws only the washes that are named.
+- A recipe's color and its swatch are for even washes on the sheet's paper, or on a passage's ground, without grain or rims. The swatch draws only the washes that are named.
 - A miss of 0 is called exact, up to 1.0 hard to tell apart, up to 4.0 close, and beyond that clearly different.
-- With no owned paint, each target says that it has no recipe, even if it's the paper's own color, and the run still succeeds.
+- With no owned paint, each target says that it has no recipe, even if it's the paper's own color, and the run still succeeds. A glaze is then a mistake.
+- A passage is the paper's pixels whose centers are in its shape or on its edge, less those that any reserve covers. A stroke isn't widened for it, and `soft` doesn't change it.
+- A ground is worked out from the pixels as they'd be saved at that line. Their red, green and blue are averaged as linear light, and each is rounded to the nearest of the 256 levels. So half black and half white is #bcbcbc. "As painted" is worked out in the same way, and its miss is that rounded color's.
+- A passage's heading names its ground, and it says `leave as it is`, even if nothing has been painted there yet.
+- A mistake in how a line is written, such as `recipe 4`, is reported before an empty passage or an unlisted recipe, wherever it is. Of those two kinds, the earliest is reported.
 - Both pictures are replaced on every run, even with no washes or no targets, so that an old one isn't taken for new.
