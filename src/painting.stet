@@ -4,16 +4,32 @@ import parallel
 import ./pigment { Reflectance }
 import ./pouring { Cell, full_strength_grains }
 import ./settling
-import ./sheet { Paint, Paper, Sheet }
+import ./sheet { Paper, Sheet, Wash }
 import ./surface { Surface }
 
 // What one wash left on the paper: the pixels that it wetted, and the grains that settled on each.
-pub data Deposit { paint: Paint, cells: List<Cell>, settled: List<Int> }
+pub data Deposit { wash: Wash, cells: List<Cell>, settled: List<Int> }
 
 pub data Painting { paper: Paper, pixels: List<Color>, deposits: ProofOnly<List<Deposit>> }
 
+// A painting that's under way.
+pub type Canvas {
+  pub readonly surface: Surface,
+  lights: List<Reflectance?>,  // A pixel is none for as long as it's bare paper.
+  wash_count: Size = 0,
+  pub readonly deposits: ProofOnly<List<Deposit>> = proof_only([]),
+}
+  claim @lights.size == @surface.spots.size and @deposits.size == @wash_count
+  claim every pixel, light in @lights {
+    identical(light, light_under(@deposits, @surface.paper, pixel))
+  }
+
+  claim every pixel, spot in @surface.spots {
+    if spot.is_reserved { @lights[pixel] is none }
+  }
+
 // Each wetted pixel has one heap of grains, and the heaps add up to what was poured.
-spec fn keeps_every_grain(deposit: Deposit) -> Bool {
+pub spec fn keeps_every_grain(deposit: Deposit) -> Bool {
   pouring.is_in_order(deposit.cells)
     and deposit.settled.size == deposit.cells.size
     and deposit.settled.sum() == deposit.cells.sum(cell => Int(cell.grains))
@@ -25,7 +41,9 @@ spec fn keeps_every_grain(deposit: Deposit) -> Bool {
 spec fn glazed(pixel: Int, beneath: Reflectance?, paper: Paper, deposit: Deposit) -> Reflectance? {
   at = deposit.cells.find_where(cell => cell.pixel == pixel) else return beneath
   thickness = F64(deposit.settled.get(at) else 0) / F64(full_strength_grains)
-  deposit.paint.pigment().layer(thickness).over(beneath else pigment.reflectance_of(paper.color))
+  deposit.wash.paint.pigment()
+    .layer(thickness)
+    .over(beneath else pigment.reflectance_of(paper.color))
 }
 
 // What a pixel sends back under all of the deposits, each laid once and in order.
@@ -34,7 +52,15 @@ spec fn light_under(deposits: [Deposit], paper: Paper, pixel: Int) -> Reflectanc
   glazed(pixel, light_under(deposits[..deposits.size - 1], paper, pixel), paper, top)
 }
 
-// A pixel of the canvas is none for as long as it's bare paper.
+// A pixel's color, if the painting were saved with just these deposits on it.
+pub spec fn color_under(deposits: [Deposit], paper: Paper, pixel: Int) -> Color {
+  if light_under(deposits, paper, pixel) is some(light) {
+    pigment.color_of(light)
+  } else {
+    paper.color
+  }
+}
+
 fn glaze(edit canvas: List<Reflectance?>, paper: Paper, deposit: Deposit) {
   proved require pouring.is_in_order(deposit.cells)
   claim canvas.size == (old canvas).size
@@ -49,7 +75,7 @@ fn glaze(edit canvas: List<Reflectance?>, paper: Paper, deposit: Deposit) {
   }
 
   bare = pigment.reflectance_of(paper.color)
-  fitted = deposit.paint.pigment()
+  fitted = deposit.wash.paint.pigment()
   most = deposit.settled.max() else 0
   layers = List.filled_by(most + 1, grains => fitted.layer(F64(grains) / F64(full_strength_grains)))
   for at, cell in deposit.cells {
@@ -63,6 +89,29 @@ fn glaze(edit canvas: List<Reflectance?>, paper: Paper, deposit: Deposit) {
 
     canvas[cell.pixel] = layers[deposit.settled[at]].over(canvas[cell.pixel] else bare)
   }
+}
+
+pub fn Canvas.new(sheet: Sheet) -> Canvas {
+  Canvas { surface: Surface(sheet), lights: List.filled(sheet.paper.pixel_count(), none) }
+}
+
+pub fn Canvas.lay(edit self, wash: Wash) {
+  cells = pouring.pour(wash, @surface, pattern: @wash_count)
+  settled = settling.settle(cells)
+  deposit = Deposit { wash, cells, settled }
+  glaze(edit @lights, @surface.paper, deposit)
+  @wash_count += 1
+  @deposits = proof_only(@deposits + [deposit])
+}
+
+// A pixel's color, if the painting were saved now.
+pub fn Canvas.color_at(self, pixel: Int) -> Color {
+  @lights[pixel].map(pigment.color_of) else @surface.paper.color
+}
+
+pub fn Canvas.painting(self) -> Painting {
+  pixels = parallel.filled_by(@lights.size, pixel => @color_at(pixel))
+  Painting { paper: @surface.paper, pixels, deposits: @deposits }
 }
 
 pub fn paint(sheet: Sheet) -> Painting {
@@ -79,7 +128,7 @@ pub fn paint(sheet: Sheet) -> Painting {
   // Each wash deposits its own paint on the pixels that it was poured on, and every grain of it.
   claim result.deposits.size == sheet.washes.size
   claim every order, deposit in result.deposits {
-    deposit.paint == sheet.washes[order].paint
+    identical(deposit.wash, sheet.washes[order])
       and deposit.cells == pouring.pour(sheet.washes[order], Surface(sheet), pattern: order)
       and deposit.settled == settling.settle(deposit.cells)
   }
@@ -88,43 +137,12 @@ pub fn paint(sheet: Sheet) -> Painting {
 
   // The picture is those deposits on the paper, and nothing else.
   claim every pixel, color in result.pixels {
-    if light_under(result.deposits, sheet.paper, pixel) is some(light) {
-      color == pigment.color_of(light)
-    } else {
-      color == sheet.paper.color
-    }
+    color == color_under(result.deposits, sheet.paper, pixel)
   }
 
-  surface = Surface(sheet)
-  var canvas = List<Reflectance?>.filled(sheet.paper.pixel_count(), none)
-  spec var deposits: List<Deposit> = []
-  for order, wash in sheet.washes {
-    invariant every pixel, light in canvas {
-      identical(light, light_under(deposits, sheet.paper, pixel))
-    }
-
-    invariant every pixel, spot in surface.spots {
-      if spot.is_reserved { canvas[pixel] is none }
-    }
-
-    cells = pouring.pour(wash, surface, pattern: order)
-    settled = settling.settle(cells)
-    deposit = Deposit { paint: wash.paint, cells, settled }
-    glaze(edit canvas, sheet.paper, deposit)
-    spec deposits += [deposit]
-  }
-
-  pixels = parallel.map(canvas, light => light.map(pigment.color_of) else sheet.paper.color)
-  prove every pixel, color in pixels {
-    if surface.spots[pixel].is_reserved { color == sheet.paper.color }
-  }
-
-  prove every pixel, spot in surface.spots {
-    spot.is_reserved
-      == any reserve in sheet.reserves { reserve.covers(sheet.paper.center_of(pixel)) }
-  }
-
-  Painting { paper: sheet.paper, pixels, deposits: proof_only(deposits) }
+  var canvas = Canvas(sheet)
+  for wash in sheet.washes { canvas.lay(wash) }
+  canvas.painting()
 }
 
 // The picture as a binary PPM file.

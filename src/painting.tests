@@ -393,3 +393,19 @@ test "a soft wash can be graded" {
   )
   expect reds[0].is_near(69, 3) and reds[1].is_near(205, 3)
 }
+
+test "a canvas shows each pixel as it would be saved so far" {
+  study = reading.read_sheet("""
+    paper 30 20 #fdf8ee
+    {paints}
+    wash lapis 50 circle 10,10 8
+    wash chalk 40 circle 18,10 8
+    """)
+  var canvas = Canvas(study)
+  canvas.lay(study.washes[0])
+  expect List.filled_by(30 * 20, pixel => canvas.color_at(pixel))
+    == painted("30 20 #fdf8ee", "wash lapis 50 circle 10,10 8").pixels
+
+  canvas.lay(study.washes[1])
+  expect canvas.painting().pixels == paint(study).pixels
+}
