@@ -2,9 +2,8 @@
 import cli
 import io
 import system
-import ./painting
+import ./previewing
 import ./reading
-import ./recipes
 import ./report
 import ./swatches
 
@@ -35,13 +34,13 @@ fn run(sheet_path: Path, folder: Path) {
   // A run that succeeds has saved and printed what the other claims are about, from that sheet.
   claim if succeeds {
     any reading.read_sheet(_) returned parsed {
-      any io.save(_, file, _) returned _ { file == painting.paint(parsed).ppm() }
+      any io.save(_, file, _) returned _ { file == previewing.preview(parsed).painting.ppm() }
     }
   }
 
   claim if succeeds {
     any reading.read_sheet(_) returned parsed {
-      io.printed() == report.report(recipes.suggest(parsed)).bytes
+      io.printed() == report.report(previewing.preview(parsed).suggestions).bytes
     }
   }
 
@@ -53,10 +52,10 @@ fn run(sheet_path: Path, folder: Path) {
     fail WouldOverwriteSheet {}
   }
 
-  suggestions = recipes.suggest(sheet)
-  io.save(painting_path, painting.paint(sheet).ppm())
-  io.save(swatches_path, swatches.svg(suggestions, sheet.paper.color))
-  io.write_stdout(report.report(suggestions))
+  preview = previewing.preview(sheet)
+  io.save(painting_path, preview.painting.ppm())
+  io.save(swatches_path, swatches.svg(preview.suggestions, sheet.paper.color))
+  io.write_stdout(report.report(preview.suggestions))
 }
 
 fn complain(exit_code: u8, message: Str) -> u8 {

@@ -57,7 +57,7 @@ test "a damaged sheet is refused or painted" (position: u16, new_byte: u8?) {
   index = Int(position) % input.size
   if new_byte is some(byte) { input[index] = byte } else { input.truncate(index) }
   sheet = reading.read_sheet(input.utf8_lossy()) catch _ { return }
-  expect painting.paint(sheet).pixels.size == sheet.paper.pixel_count()
+  expect previewing.preview(sheet).painting.pixels.size == sheet.paper.pixel_count()
 }
 
 test "recipes are printed, and saved as swatches" with scenarios {

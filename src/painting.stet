@@ -1,4 +1,4 @@
-// Lays a sheet's washes one over another.
+// Lays washes one over another.
 import colors { Color }
 import parallel
 import ./pigment { Reflectance }
@@ -112,37 +112,6 @@ pub fn Canvas.color_at(self, pixel: Int) -> Color {
 pub fn Canvas.painting(self) -> Painting {
   pixels = parallel.filled_by(@lights.size, pixel => @color_at(pixel))
   Painting { paper: @surface.paper, pixels, deposits: @deposits }
-}
-
-pub fn paint(sheet: Sheet) -> Painting {
-  claim result.paper == sheet.paper and result.pixels.size == sheet.paper.pixel_count()
-
-  // What any one of the reserves covers stays exactly the paper's color. This doesn't go through
-  // `Sheet.is_reserved`, so that a slip there can't change the claim along with the code.
-  claim every pixel, color in result.pixels {
-    every reserve in sheet.reserves {
-      if reserve.covers(sheet.paper.center_of(pixel)) { color == sheet.paper.color }
-    }
-  }
-
-  // Each wash deposits its own paint on the pixels that it was poured on, and every grain of it.
-  claim result.deposits.size == sheet.washes.size
-  claim every order, deposit in result.deposits {
-    identical(deposit.wash, sheet.washes[order])
-      and deposit.cells == pouring.pour(sheet.washes[order], Surface(sheet), pattern: order)
-      and deposit.settled == settling.settle(deposit.cells)
-  }
-
-  claim every deposit in result.deposits { keeps_every_grain(deposit) }
-
-  // The picture is those deposits on the paper, and nothing else.
-  claim every pixel, color in result.pixels {
-    color == color_under(result.deposits, sheet.paper, pixel)
-  }
-
-  var canvas = Canvas(sheet)
-  for wash in sheet.washes { canvas.lay(wash) }
-  canvas.painting()
 }
 
 // The picture as a binary PPM file.

@@ -1,5 +1,7 @@
 import math { tau }
 import vectors { vec2 }
+import ./helpers { washes_in }
+import ./previewing
 import ./reading
 
 const paints = """
@@ -9,6 +11,8 @@ const paints = """
 
 const cream = colors.rgb(0xfd, 0xf8, 0xee)
 const white = colors.rgb(0xff, 0xff, 0xff)
+
+fn paint(sheet: Sheet) -> Painting { previewing.preview(sheet).painting }
 
 fn painted(paper: Str, entries: Str) -> Painting {
   paint(reading.read_sheet("paper {paper}\n{paints}\n{entries}"))
@@ -278,7 +282,8 @@ test "the picture shows as much pigment as was poured, even where it heaps up" {
     F64(fewest + most) / 2
   })
 
-  poured = pouring.pour(study.washes[0], Surface(study), pattern: 0).sum(cell => F64(cell.grains))
+  poured =
+    pouring.pour(washes_in(study)[0], Surface(study), pattern: 0).sum(cell => F64(cell.grains))
   expect (seen / poured).is_near(1, 0.001)
 }
 
@@ -402,10 +407,10 @@ test "a canvas shows each pixel as it would be saved so far" {
     wash chalk 40 circle 18,10 8
     """)
   var canvas = Canvas(study)
-  canvas.lay(study.washes[0])
+  canvas.lay(washes_in(study)[0])
   expect List.filled_by(30 * 20, pixel => canvas.color_at(pixel))
     == painted("30 20 #fdf8ee", "wash lapis 50 circle 10,10 8").pixels
 
-  canvas.lay(study.washes[1])
+  canvas.lay(washes_in(study)[1])
   expect canvas.painting().pixels == paint(study).pixels
 }

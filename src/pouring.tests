@@ -1,3 +1,4 @@
+import ./helpers { washes_in }
 import ./reading
 
 // The cells of a wash, which can be followed by other entries, on paper that's 100 pixels square.
@@ -5,7 +6,7 @@ fn poured(wash: Str, pattern: Int = 0) -> List<Cell> {
   study = reading.read_sheet(
     "paper 100 100 white\npaint ink over-white navy over-black black\nwash ink {wash}"
   )
-  pour(study.washes[0], Surface(study), pattern)
+  pour(washes_in(study)[0], Surface(study), pattern)
 }
 
 test "each pixel well inside a wash is poured ten grains for each percent of strength" {
@@ -53,8 +54,8 @@ test "no pixel that the brush reaches is left out" (pattern: Pattern, is_soft: B
     wash ink 100 {if is_soft { "soft 12" } else { "" }} {shape}
     """)
   surface = Surface(study)
-  brush = Brush { wash: study.washes[0], surface, pattern }
-  expect pour(study.washes[0], surface, pattern) == brush.pour_row(0, 70 * 60)
+  brush = Brush { wash: washes_in(study)[0], surface, pattern }
+  expect pour(washes_in(study)[0], surface, pattern) == brush.pour_row(0, 70 * 60)
 }
 
 test "each wash wanders and pools in its own way, and the same way each time" {
@@ -83,8 +84,8 @@ test "a soft wash of any width is full inside its fade, absent outside it, and n
     wash ink 100 soft {softness} {each("rectangle -999,-999 500,999", "circle -500,1 1000")}
     """)
   surface = Surface(study)
-  cells = pour(study.washes[0], surface, pattern)
-  expect cells == Brush { wash: study.washes[0], surface, pattern }.pour_row(0, 2000)
+  cells = pour(washes_in(study)[0], surface, pattern)
+  expect cells == Brush { wash: washes_in(study)[0], surface, pattern }.pour_row(0, 2000)
 
   var grains = List.filled(2000, 0)
   for cell in cells { grains[cell.pixel] = cell.grains }

@@ -93,9 +93,9 @@ fn read_entry(entry: Entry, edit line: Words, edit so_far: Sheet?) {
   match entry {
     :paper => fail Problem { message: "a sheet has only one paper" }
     :paint => sheet.paints.push(read_paint(edit line, sheet.paints))
-    :wash => sheet.washes.push(read_wash(edit line, sheet.paints))
+    :wash => sheet.steps.push(:wash(read_wash(edit line, sheet.paints)))
     :reserve => sheet.reserves.push(read_shape(edit line, least_reserved_stroke_width))
-    :target => sheet.targets.push(Target { name: line.name(), color: line.color() })
+    :target => sheet.steps.push(:target(Target { name: line.name(), color: line.color() }))
   }
 }
 

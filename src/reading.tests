@@ -1,4 +1,5 @@
 import colors
+import ./helpers { washes_in }
 
 const start = "paper 30 20 #fdf8ee\npaint lapis over-white #2846aa over-black #080e32\n"
 
@@ -18,8 +19,8 @@ test "a sheet's entries are read in order" {
   expect sheet.paints == [
     Paint { name: "lapis", over_white: colors.rgb(40, 70, 170), over_black: colors.rgb(8, 14, 50) },
   ]
-  expect sheet.washes.map(wash => wash.strength) == [60, 0]
-  expect sheet.washes[0].shape.depth(vec2(5, -6)) == 7
+  expect washes_in(sheet).map(wash => wash.strength) == [60, 0]
+  expect washes_in(sheet)[0].shape.depth(vec2(5, -6)) == 7
 }
 
 test "each shape is read" {
@@ -81,7 +82,7 @@ test "a paper's tooth and a paint's granulation are read" {
 test "targets and unowned paints are read" {
   sheet = read_sheet(start + "paint x over-white red over-black black unowned\ntarget dusk #010203")
   expect sheet.paints.map(paint => paint.is_owned) == [true, false]
-  expect sheet.targets == [Target { name: "dusk", color: colors.rgb(1, 2, 3) }]
+  expect sheet.targets() == [Target { name: "dusk", color: colors.rgb(1, 2, 3) }]
   expect complaint("paint x over-white red over-black black unownd")
     == "expected the end of the line, but found 'unownd'"
 }
@@ -110,7 +111,7 @@ test "every entry is kept as it was written, in any order and number" (lines: Li
         soft = if softness == 0 { "" } else { "soft {softness}" }
         text.add("wash {paint.name} {strength} to {bottom_strength} {soft} circle 1,2 3")
         shape = shapes.ellipse(vec2(1, 2), vec2(3, 3))
-        expected.washes.push(Wash { paint, strength, bottom_strength, softness, shape })
+        expected.steps.push(:wash(Wash { paint, strength, bottom_strength, softness, shape }))
       }
       :reserve(x, y) => {
         text.add("reserve ellipse {x},{y} 4 5")
@@ -118,7 +119,7 @@ test "every entry is kept as it was written, in any order and number" (lines: Li
       }
       :target(red) => {
         text.add("target same rgb({red},1,2)")
-        expected.targets.push(Target { name: "same", color: colors.rgb(red, 1, 2) })
+        expected.steps.push(:target(Target { name: "same", color: colors.rgb(red, 1, 2) }))
       }
       :comment => text.add("// reserve circle 1,1 1")
     }

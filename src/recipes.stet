@@ -5,7 +5,7 @@ import colors { Color }
 import parallel
 import ./difference { Oklab }
 import ./pigment
-import ./sheet { Paint, Sheet, Target }
+import ./sheet { Paint, Target }
 
 const recipes_per_target = 3
 
@@ -263,45 +263,38 @@ fn recipes_for(
   recipes
 }
 
-pub fn suggest(sheet: Sheet) -> List<Suggestion> {
-  // Each target gets recipes that are made from the sheet's own paints, have the color that their
-  // washes make on the sheet's paper, and were measured against that target.
-  claim result.size == sheet.targets.size
-  claim every at, suggestion in result {
-    answers(suggestion, sheet.targets[at], sheet.paper.color, sheet.paints)
-  }
+pub fn suggest(paper: Color, paints: [Paint], targets: [Target]) -> List<Suggestion> {
+  // Each target gets recipes that are made from these paints, have the color that their
+  // washes make on the paper, and were measured against that target.
+  claim result.size == targets.size
+  claim every at, suggestion in result { answers(suggestion, targets[at], paper, paints) }
 
-  spec hers = sheet.paints.filter(paint => paint.is_owned)
+  spec hers = paints.filter(paint => paint.is_owned)
   claim every suggestion in result { are_enough(suggestion.recipes, hers.size) }
 
   // The first recipe is the closest that there is, and each later one is the closest that has a
   // different pair of paints.
-  spec looks = sheet.targets.map(target => Oklab(target.color))
-  claim every at, suggestion in result {
-    are_closest(suggestion.recipes, sheet.paper.color, hers, looks[at])
-  }
+  spec looks = targets.map(target => Oklab(target.color))
+  claim every at, suggestion in result { are_closest(suggestion.recipes, paper, hers, looks[at]) }
 
   // She never lays a wash for nothing. She couldn't have come closer with one, or as close with
   // none.
   claim every at, suggestion in result {
-    if suggestion.recipes.first() is some(best) {
-      best.is_worth_laying(sheet.paper.color, hers, looks[at])
-    }
+    if suggestion.recipes.first() is some(best) { best.is_worth_laying(paper, hers, looks[at]) }
   }
 
-  claim if has_no_repeats(sheet.paints) {
+  claim if has_no_repeats(paints) {
     every suggestion in result { use_different_pairs(suggestion.recipes) }
   }
 
-  paper = sheet.paper.color
-  owned = sheet.paints.filter(paint => paint.is_owned)
-  wanted = sheet.targets.map(target => Oklab(target.color))
+  owned = paints.filter(paint => paint.is_owned)
+  wanted = targets.map(target => Oklab(target.color))
   found = search(paper, owned, wanted)
   var suggestions = List<Suggestion>()
-  for at, target in sheet.targets {
+  for at, target in targets {
     invariant suggestions.size == at
     invariant every done, suggestion in suggestions {
-      answers(suggestion, sheet.targets[done], paper, sheet.paints)
+      answers(suggestion, targets[done], paper, paints)
         and are_the_best(suggestion.recipes, paper, owned, wanted[done])
     }
 
@@ -309,7 +302,7 @@ pub fn suggest(sheet: Sheet) -> List<Suggestion> {
     suggestions.push(Suggestion { target, recipes })
   }
 
-  prove if has_no_repeats(sheet.paints) { has_no_repeats(owned) }
+  prove if has_no_repeats(paints) { has_no_repeats(owned) }
   prove identical(hers, owned) and identical(looks, wanted)
   suggestions
 }

@@ -1,6 +1,7 @@
 import codec
-import ./painting
+import ./previewing
 import ./reading
+import ./sheet { Sheet }
 
 const palette = """
   paper 200 200 #fbf7ec
@@ -12,6 +13,10 @@ const palette = """
 
 fn sheet_with(entries: Str) -> Sheet { reading.read_sheet("{palette}\n{entries}") }
 
+fn suggest_for(sheet: Sheet) -> List<Suggestion> {
+  suggest(sheet.paper.color, sheet.paints, sheet.targets())
+}
+
 fn names(recipe: Recipe) -> List<Text> { recipe.coats.map(coat => coat.paint.name).sorted() }
 
 test "a color that two washes make is matched exactly, in the right order" {
@@ -21,14 +26,14 @@ test "a color that two washes make is matched exactly, in the right order" {
     Coat { paint: sheet.paints[under], strength: 100 },
     Coat { paint: sheet.paints[over], strength: 37 },
   ]
-  sheet.targets.push(Target { name: "moss", color: color_on(sheet.paper.color, coats) })
-  best = suggest(sheet)[0].recipes[0]
-  expect best.miss == 0 and best.color == sheet.targets[0].color
+  sheet.steps.push(:target(Target { name: "moss", color: color_on(sheet.paper.color, coats) }))
+  best = suggest_for(sheet)[0].recipes[0]
+  expect best.miss == 0 and best.color == sheet.targets()[0].color
   expect best.coats.map(coat => coat.paint) == [coats[0].paint, coats[1].paint]
 }
 
 test "a paint that she doesn't own is left out, though it would be perfect" {
-  recipes = suggest(sheet_with("target sea #108060"))[0].recipes
+  recipes = suggest_for(sheet_with("target sea #108060"))[0].recipes
   expect recipes.size == 3
   expect recipes.all(recipe => not names(recipe).has("viridian") and recipe.miss > 20)
 }
@@ -36,14 +41,14 @@ test "a paint that she doesn't own is left out, though it would be perfect" {
 test "one paint is used once, twice or not at all, and with none there's no recipe" {
   (color, used) = each(("pink", 1), ("#900020", 2), ("white", 0))
   start = "paper 1 1 white\ntarget a {color}\npaint madder over-white #c42a52 over-black #1e050b"
-  expect suggest(reading.read_sheet(start))[0].recipes.map(names)
+  expect suggest_for(reading.read_sheet(start))[0].recipes.map(names)
     == [List.filled(used, Text("madder"))]
-  expect suggest(reading.read_sheet(start + " unowned"))[0].recipes.is_empty()
+  expect suggest_for(reading.read_sheet(start + " unowned"))[0].recipes.is_empty()
 }
 
 test "bare paper wins a tie with any wash" {
   text = "paper 1 1 white\npaint gum over-white white over-black black\ntarget snow white"
-  best = suggest(reading.read_sheet(text))[0].recipes[0]
+  best = suggest_for(reading.read_sheet(text))[0].recipes[0]
   expect best.coats.is_empty() and best.miss == 0
 }
 
@@ -55,14 +60,14 @@ test "of equally close recipes, less paint wins, then one wash, then the paint l
     paint soot over-white #101010 over-black #101010
     target night #101010
     """)
-  recipes = suggest(study)[0].recipes
+  recipes = suggest_for(study)[0].recipes
   expect recipes.map(names) == [["ink"], ["soot"], ["ink", "soot"]]
   expect recipes.all(recipe => recipe.miss == 0)
 
   least = recipes[0].coats[0].strength
   expect recipes.all(recipe => recipe.coats.sum(coat => coat.strength) == least)
   thinner = Coat { paint: study.paints[0], strength: least - 1 }
-  expect color_on(study.paper.color, [thinner]) != study.targets[0].color
+  expect color_on(study.paper.color, [thinner]) != study.targets()[0].color
 }
 
 // Every way to lay a pair of paints. Of those that tie in all else, the earlier one wins.
@@ -97,7 +102,7 @@ test "the recipes are those that trying everything would find" {
     target h #fbf7e8
     """)
   (paper, owned) = (sheet.paper.color, sheet.paints[..3])
-  wanted = sheet.targets.map(target => Oklab(target.color))
+  wanted = sheet.targets().map(target => Oklab(target.color))
 
   // For each target, the best way to lay each pair of paints, with its distance and its cost.
   var best = List.filled(wanted.size, List<((Int, Int, Int), List<Coat>)>())
@@ -120,22 +125,22 @@ test "the recipes are those that trying everything would find" {
     }
   }
 
-  for at, suggestion in suggest(sheet) {
+  for at, suggestion in suggest_for(sheet) {
     few = best[at].sorted_by(((score, _)) => score)[..3]
     is_bare = Oklab(paper).squared_distance(wanted[at]) <= few[0].0.0
     expected: List<List<Coat>> = if is_bare { [[]] } else { few.map(((_, coats)) => coats) }
     expect suggestion.recipes.map(recipe => recipe.coats) == expected
     expect suggestion.recipes.map(recipe => recipe.miss) == expected.map(
-      coats => difference.tenths_apart(color_on(paper, coats), sheet.targets[at].color)
+      coats => difference.tenths_apart(color_on(paper, coats), sheet.targets()[at].color)
     )
   }
 }
 
 test "painting a recipe gives about the color that it promised" {
   target = "target wanted {each("#6b5b8a", "#7a8f45", "#e8a070")}"
-  best = suggest(sheet_with(target))[0].recipes[0]
+  best = suggest_for(sheet_with(target))[0].recipes[0]
   washes = best.coats.map(coat => "wash {coat.paint.name} {coat.strength} circle 0,0 999")
-  pixels = painting.paint(sheet_with(washes.join("\n"))).pixels
+  pixels = previewing.preview(sheet_with(washes.join("\n"))).painting.pixels
   average = colors.rgb(
     u8(pixels.sum(color => Int(color.red())) / pixels.size),
     u8(pixels.sum(color => Int(color.green())) / pixels.size),
@@ -160,5 +165,5 @@ test "any paint at full strength looks as it was written, in a swatch and in a p
     """)
   recorded = colors.rgb(levels[0], levels[1], levels[2])
   expect color_on(study.paper.color, [Coat { paint: study.paints[0], strength: 100 }]) == recorded
-  expect painting.paint(study).pixels == [recorded]
+  expect previewing.preview(study).painting.pixels == [recorded]
 }

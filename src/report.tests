@@ -1,9 +1,9 @@
 import ./difference
+import ./helpers { preview_of }
+import ./previewing
 import ./reading
 
-fn report_of(entries: Str) -> Text {
-  report(recipes.suggest(reading.read_sheet("paper 1 1 white\n{entries}")))
-}
+fn report_of(entries: Str) -> Text { report(preview_of("paper 1 1 white\n{entries}").suggestions) }
 
 // Clear gum leaves the paper white, so these misses are the targets' own distances from white.
 test "every recipe shows its miss, however large or small" {
@@ -36,7 +36,8 @@ const evening: [u8] = embed "../examples/evening.txt"
 // It has six owned paints, and its later recipes need the last two of them.
 test "the example gives the recipes that the README begins to show" {
   set_time_limit(120s)
-  expect report(recipes.suggest(reading.read_sheet(evening.utf8_lossy()))) == """
+  study = reading.read_sheet(evening.utf8_lossy())
+  expect report(recipes.suggest(study.paper.color, study.paints, study.targets())) == """
     dusk #6b5b8a
       lapis 40, then madder 27: #6e5993 misses by 1.8 (close)
       lapis 50, then sienna 18: #5c6384 misses by 3.5 (close)
@@ -68,7 +69,7 @@ test "following a printed recipe gives its printed color and miss" (
     paint chalk over-white #fffff0 over-black #d0d0c0
     target wanted rgb({wanted[0]},{wanted[1]},{wanted[2]})
     """)
-  lines = report(recipes.suggest(study)).lines().map(line => Text(line))
+  lines = report(previewing.preview(study).suggestions).lines().map(line => Text(line))
   expect lines.size == if lines[1].starts_with("  bare paper: ") { 2 } else { 4 }
   for line in lines[1..] {
     (named, some(rest)) = line.trim().cut(':') else panic("'{line}' isn't a recipe")
@@ -87,6 +88,6 @@ test "following a printed recipe gives its printed color and miss" (
     expect coats.size <= 2
     made = recipes.color_on(study.paper.color, coats)
     expect colors.parse(color) == made
-    expect miss == (F64(difference.tenths_apart(made, study.targets[0].color)) / 10).to_fixed(1)
+    expect miss == (F64(difference.tenths_apart(made, study.targets()[0].color)) / 10).to_fixed(1)
   }
 }

@@ -1,3 +1,4 @@
+import ./helpers { washes_in }
 import ./reading
 import ./surface { Surface }
 import ./sheet
@@ -239,7 +240,7 @@ test "every pixel that a reserved stroke's middle line crosses is reserved" (
 ) {
   study = painted_and_reserved(width, places[..each(2..=4)])
   spots = Surface(study).spots
-  path = study.washes[0].shape.path()
+  path = washes_in(study)[0].shape.path()
   for at in 1..path.size {
     for step in 0..=50 {
       place = path[at - 1].mix(path[at], F64(step) / 50)
@@ -255,7 +256,7 @@ test "a reserved stroke is the painted one, widened only where that's under 1.5 
   places: [(Place, Place); 3],
 ) {
   study = painted_and_reserved(width, places[..each(2..=3)])
-  (painted, reserved) = (study.washes[0].shape, study.reserves[0])
+  (painted, reserved) = (washes_in(study)[0].shape, study.reserves[0])
   hairline = Trail(painted.path().map(center => Dab { center, radius: 0.75 }))
   for pixel in 0..40 * 40 {
     point = study.paper.center_of(pixel)
@@ -266,7 +267,7 @@ test "a reserved stroke is the painted one, widened only where that's under 1.5 
 }
 
 test "a painted stroke tapers to a fifth of its width, however thin" (width: Width) {
-  mark = painted_and_reserved(width, [(5, 20), (35, 20)]).washes[0].shape
+  mark = washes_in(painted_and_reserved(width, [(5, 20), (35, 20)]))[0].shape
   expect mark.depth(vec2(5, 20)).is_near(F64(width) / 10, 1e-9)
   expect mark.depth(vec2(20, 20)).is_near(F64(width) / 2, 1e-9)
 }

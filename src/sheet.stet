@@ -37,12 +37,17 @@ pub data Wash {
 
 pub data Target { name: Text, color: Color }
 
+pub type Step = wash(Wash) | target(Target)
+
 pub data Sheet {
   paper: Paper,
   paints: List<Paint> = [],
-  washes: List<Wash> = [],  // From the first one laid to the last.
   reserves: List<Shape> = [],
-  targets: List<Target> = [],
+  steps: List<Step> = [],  // In the order that they're listed.
+}
+
+pub fn Sheet.targets(self) -> List<Target> {
+  @steps.filter_map(step => if step is :target(target) { target } else { none })
 }
 
 pub fn Paint.pigment(self) -> pigment.Pigment { pigment.Pigment(@over_white, @over_black) }

@@ -1,4 +1,4 @@
-import ./reading
+import ./helpers { preview_of }
 
 const palette = """
   paper 1 1 #fbf7ec
@@ -7,7 +7,7 @@ const palette = """
   """
 
 fn suggestions_for(entries: Str) -> List<Suggestion> {
-  recipes.suggest(reading.read_sheet("{palette}\n{entries}"))
+  preview_of("{palette}\n{entries}").suggestions
 }
 
 const cream = colors.rgb(0xfb, 0xf7, 0xec)
@@ -47,7 +47,7 @@ test "a long name gets room" {
 
 test "the picture says why it has no swatches" {
   expect svg([], cream).contains("the sheet has no targets")
-  unmixable = recipes.suggest(reading.read_sheet("paper 1 1 white\ntarget rose pink"))
+  unmixable = preview_of("paper 1 1 white\ntarget rose pink").suggestions
   expect svg(unmixable, cream).contains("no recipe")
 }
 
