@@ -54,7 +54,7 @@ fn run(sheet_path: Path, folder: Path) {
 
   preview = previewing.preview(sheet)
   io.save(painting_path, preview.painting.ppm())
-  io.save(swatches_path, swatches.svg(preview.suggestions, sheet.paper.color))
+  io.save(swatches_path, swatches.svg(preview.suggestions))
   io.write_stdout(report.report(preview.suggestions))
 }
 

@@ -1,4 +1,5 @@
-// Finds the washes, two at most, that come closest to each target color.
+// Finds the washes, two at most, that come closest to each target color. They're laid on an even
+// color, the ground, which is the paper's unless something has been painted there.
 part proofs/recipes
 
 import colors { Color }
@@ -15,29 +16,30 @@ pub type Strength = Int where 1 <= it <= 100
 pub data Coat { paint: Paint, strength: Strength }
 
 pub type Recipe {
-  pub readonly coats: List<Coat>,  // Each is laid once the last is dry. With none, it's bare paper.
+  // Each is laid once the last is dry. With none, the ground is bare.
+  pub readonly coats: List<Coat>,
   pub readonly target: Color,
-  pub readonly color: Color,  // What they make on the paper.
+  pub readonly color: Color,  // What they make on the ground.
   pub readonly miss: Size,    // In tenths of a point.
 }
   claim @coats.size <= 2 and every coat in @coats { coat.paint.is_owned }
   claim @miss == difference.tenths_apart(@color, @target)
 
 // The closest recipe comes first, and each is for a different pair of paints. One wash counts as
-// its paint paired with itself. Bare paper is only ever listed alone.
-pub data Suggestion { target: Target, recipes: List<Recipe> }
+// its paint paired with itself. The bare ground is only ever listed alone.
+pub data Suggestion { target: Target, ground: Color, recipes: List<Recipe> }
 
 fn layer_of(paint: Paint, strength: Strength) -> pigment.Layer {
   paint.pigment().layer(F64(strength) / 100)
 }
 
-// The color that some coats make on the paper, laid in this order.
-pub fn color_on(paper: Color, coats: [Coat]) -> Color {
-  claim if coats.size <= 2 { is_made_by(result, paper, coats) }
+// The color that some coats make on the ground, laid in this order.
+pub fn color_on(ground: Color, coats: [Coat]) -> Color {
+  claim if coats.size <= 2 { is_made_by(result, ground, coats) }
 
-  if coats.is_empty() { return paper }
+  if coats.is_empty() { return ground }
 
-  var light = pigment.reflectance_of(paper)
+  var light = pigment.reflectance_of(ground)
   spec bare = light
   for at, coat in coats {
     invariant if at == 0 { identical(light, bare) }
@@ -50,10 +52,10 @@ pub fn color_on(paper: Color, coats: [Coat]) -> Color {
   pigment.color_of(light)
 }
 
-fn Recipe.new(paper: Color, take coats: List<Coat>, target: Color) -> Recipe {
+fn Recipe.new(ground: Color, take coats: List<Coat>, target: Color) -> Recipe {
   proved require coats.size <= 2 and every coat in coats { coat.paint.is_owned }
 
-  color = color_on(paper, coats)
+  color = color_on(ground, coats)
   Recipe { coats, target, color, miss: difference.tenths_apart(color, target) }
 }
 
@@ -69,20 +71,20 @@ fn Trial.rank(self, wanted: Oklab) -> Rank {
 }
 
 // Every strength of one paint under every strength of another.
-fn trials_of(paper: Color, first: Paint, second: Paint) -> List<Trial> {
-  claim result.size == 100 * 100 and are_in_turn(result, paper, first, second)
+fn trials_of(ground: Color, first: Paint, second: Paint) -> List<Trial> {
+  claim result.size == 100 * 100 and are_in_turn(result, ground, first, second)
 
-  bare = pigment.reflectance_of(paper)
+  bare = pigment.reflectance_of(ground)
   glazes = List.filled_by(100, at => layer_of(second, at + 1))
   var trials = List<Trial>()
   for strength in 1..=100 {
-    invariant trials.size == 100 * (strength - 1) and are_in_turn(trials, paper, first, second)
+    invariant trials.size == 100 * (strength - 1) and are_in_turn(trials, ground, first, second)
 
-    ground = layer_of(first, strength).over(bare)
+    beneath = layer_of(first, strength).over(bare)
     for at, glaze in glazes {
-      look = Oklab(pigment.color_of(glaze.over(ground)))
+      look = Oklab(pigment.color_of(glaze.over(beneath)))
       trial = Trial { first: strength, second: at + 1, look }
-      prove trial.is_real(paper, first, second)
+      prove trial.is_real(ground, first, second)
       trials.push(trial)
     }
   }
@@ -91,17 +93,17 @@ fn trials_of(paper: Color, first: Paint, second: Paint) -> List<Trial> {
 }
 
 // Every strength of a paint, as one wash.
-fn lone_trials_of(paper: Color, paint: Paint) -> List<Trial> {
+fn lone_trials_of(ground: Color, paint: Paint) -> List<Trial> {
   claim result.size == 100 and every at, trial in result {
-    trial.first == at + 1 and trial.second is none and trial.is_real(paper, paint, paint)
+    trial.first == at + 1 and trial.second is none and trial.is_real(ground, paint, paint)
   }
 
-  bare = pigment.reflectance_of(paper)
+  bare = pigment.reflectance_of(ground)
   var trials = List<Trial>()
   for strength in 1..=100 {
     look = Oklab(pigment.color_of(layer_of(paint, strength).over(bare)))
     trial = Trial { first: strength, second: none, look }
-    prove trial.is_real(paper, paint, paint)
+    prove trial.is_real(ground, paint, paint)
     trials.push(trial)
   }
 
@@ -112,12 +114,12 @@ fn lone_trials_of(paper: Color, paint: Paint) -> List<Trial> {
 data Choice { under: Size, over: Size, trial: Trial }
 
 // A paint that's paired with itself may also be laid just once.
-fn choices_of(paper: Color, owned: [Paint], under: Size, over: Size) -> List<Choice> {
+fn choices_of(ground: Color, owned: [Paint], under: Size, over: Size) -> List<Choice> {
   proved require under < owned.size and over < owned.size
-  claim are_exhaustive(result, paper, owned, under, over)
+  claim are_exhaustive(result, ground, owned, under, over)
 
-  var trials = trials_of(paper, owned[under], owned[over])
-  if owned[under] == owned[over] { trials.append(lone_trials_of(paper, owned[under])) }
+  var trials = trials_of(ground, owned[under], owned[over])
+  if owned[under] == owned[over] { trials.append(lone_trials_of(ground, owned[under])) }
   trials.map(trial => Choice { under, over, trial })
 }
 
@@ -131,7 +133,7 @@ fn closest(choices: [Choice], wanted: Oklab) -> Choice {
 // The best that two paints can do, in either order, for each wanted color. The trials are most of
 // the work, so all the targets share them.
 fn best_choices(
-  paper: Color,
+  ground: Color,
   owned: [Paint],
   one: Size,
   other: Size,
@@ -140,18 +142,18 @@ fn best_choices(
   proved require one < owned.size and other < owned.size
   claim result.size == wanted.size
   claim every at, choice in result {
-    choice.is_for(one, other) and choice.is_best_of_its_pair(paper, owned, wanted[at])
+    choice.is_for(one, other) and choice.is_best_of_its_pair(ground, owned, wanted[at])
   }
 
-  choices = choices_of(paper, owned, one, other) + choices_of(paper, owned, other, one)
+  choices = choices_of(ground, owned, one, other) + choices_of(ground, owned, other, one)
   best = wanted.map(look => closest(choices, look))
   prove every at, choice in best {
-    choice.is_for(one, other) and choice.is_best_of_its_pair(paper, owned, wanted[at])
+    choice.is_for(one, other) and choice.is_best_of_its_pair(ground, owned, wanted[at])
   } by {
     best_tried_is_unbeaten(
       choice.trial,
       choices[..choices.size / 2],
-      paper,
+      ground,
       owned,
       one,
       other,
@@ -160,7 +162,7 @@ fn best_choices(
     best_tried_is_unbeaten(
       choice.trial,
       choices[choices.size / 2..],
-      paper,
+      ground,
       owned,
       other,
       one,
@@ -202,27 +204,27 @@ fn closest_few(take all: List<Choice>, wanted: Oklab) -> List<Choice> {
 }
 
 // For each wanted color, the choices of the few pairs of paints that come closest, in order.
-fn search(paper: Color, owned: [Paint], wanted: [Oklab]) -> List<List<Choice>> {
+fn search(ground: Color, owned: [Paint], wanted: [Oklab]) -> List<List<Choice>> {
   claim result.size == wanted.size
-  claim every at, choices in result { are_winners(choices, paper, owned, wanted[at]) }
+  claim every at, choices in result { are_winners(choices, ground, owned, wanted[at]) }
 
   if wanted.is_empty() { return [] }
 
   pairs = pairs_of(owned.size)
   by_pair = parallel.filled_by(
     pairs.size,
-    at => best_choices(paper, owned, pairs[at].0, pairs[at].1, wanted),
+    at => best_choices(ground, owned, pairs[at].0, pairs[at].1, wanted),
   )
   prove every place, best in by_pair {
     best.size == wanted.size and every at, choice in best {
       choice.is_for(pairs[place].0, pairs[place].1)
-        and choice.is_best_of_its_pair(paper, owned, wanted[at])
+        and choice.is_best_of_its_pair(ground, owned, wanted[at])
     }
   }
 
   found = List.filled_by(wanted.size, at => closest_few(by_pair.map(best => best[at]), wanted[at]))
-  prove every at, few in found { are_winners(few, paper, owned, wanted[at]) } by {
-    closest_of_every_pair_win(few, by_pair.map(best => best[at]), pairs, paper, owned, wanted[at])
+  prove every at, few in found { are_winners(few, ground, owned, wanted[at]) } by {
+    closest_of_every_pair_win(few, by_pair.map(best => best[at]), pairs, ground, owned, wanted[at])
   }
 
   found
@@ -231,21 +233,21 @@ fn search(paper: Color, owned: [Paint], wanted: [Oklab]) -> List<List<Choice>> {
 fn recipes_for(
   target: Color,
   wanted: Oklab,
-  paper: Color,
+  ground: Color,
   owned: [Paint],
   choices: [Choice],
 ) -> List<Recipe> {
   proved require every paint in owned { paint.is_owned }
-  proved require are_winners(choices, paper, owned, wanted)
-  claim every recipe in result { recipe.answers(target, paper, owned) }
-  claim are_the_best(result, paper, owned, wanted)
+  proved require are_winners(choices, ground, owned, wanted)
+  claim every recipe in result { recipe.answers(target, ground, owned) }
+  claim are_the_best(result, ground, owned, wanted)
 
-  // Bare paper wins a tie, since it takes no paint.
-  bare = Oklab(paper)
+  // The bare ground wins a tie, since it takes no paint.
+  bare = Oklab(ground)
   if choices.first() is some(best)
       and bare.squared_distance(wanted) <= best.trial.look.squared_distance(wanted) {
-    recipe = Recipe(paper, [], target)
-    proof bare_paper_is_the_best([recipe], bare, choices, paper, owned, wanted)
+    recipe = Recipe(ground, [], target)
+    proof bare_ground_is_the_best([recipe], bare, choices, ground, owned, wanted)
     return [recipe]
   }
 
@@ -256,18 +258,18 @@ fn recipes_for(
       coats.push(Coat { paint: owned[choice.over], strength })
     }
 
-    recipes.push(Recipe(paper, coats, target))
+    recipes.push(Recipe(ground, coats, target))
   }
 
-  proof winners_make_the_best_recipes(recipes, bare, choices, paper, owned, wanted)
+  proof winners_make_the_best_recipes(recipes, bare, choices, ground, owned, wanted)
   recipes
 }
 
-pub fn suggest(paper: Color, paints: [Paint], targets: [Target]) -> List<Suggestion> {
+pub fn suggest(ground: Color, paints: [Paint], targets: [Target]) -> List<Suggestion> {
   // Each target gets recipes that are made from these paints, have the color that their
-  // washes make on the paper, and were measured against that target.
+  // washes make on the ground, and were measured against that target.
   claim result.size == targets.size
-  claim every at, suggestion in result { answers(suggestion, targets[at], paper, paints) }
+  claim every at, suggestion in result { answers(suggestion, targets[at], ground, paints) }
 
   spec hers = paints.filter(paint => paint.is_owned)
   claim every suggestion in result { are_enough(suggestion.recipes, hers.size) }
@@ -275,12 +277,12 @@ pub fn suggest(paper: Color, paints: [Paint], targets: [Target]) -> List<Suggest
   // The first recipe is the closest that there is, and each later one is the closest that has a
   // different pair of paints.
   spec looks = targets.map(target => Oklab(target.color))
-  claim every at, suggestion in result { are_closest(suggestion.recipes, paper, hers, looks[at]) }
+  claim every at, suggestion in result { are_closest(suggestion.recipes, ground, hers, looks[at]) }
 
   // She never lays a wash for nothing. She couldn't have come closer with one, or as close with
   // none.
   claim every at, suggestion in result {
-    if suggestion.recipes.first() is some(best) { best.is_worth_laying(paper, hers, looks[at]) }
+    if suggestion.recipes.first() is some(best) { best.is_worth_laying(ground, hers, looks[at]) }
   }
 
   claim if has_no_repeats(paints) {
@@ -289,17 +291,17 @@ pub fn suggest(paper: Color, paints: [Paint], targets: [Target]) -> List<Suggest
 
   owned = paints.filter(paint => paint.is_owned)
   wanted = targets.map(target => Oklab(target.color))
-  found = search(paper, owned, wanted)
+  found = search(ground, owned, wanted)
   var suggestions = List<Suggestion>()
   for at, target in targets {
     invariant suggestions.size == at
     invariant every done, suggestion in suggestions {
-      answers(suggestion, targets[done], paper, paints)
-        and are_the_best(suggestion.recipes, paper, owned, wanted[done])
+      answers(suggestion, targets[done], ground, paints)
+        and are_the_best(suggestion.recipes, ground, owned, wanted[done])
     }
 
-    recipes = recipes_for(target.color, wanted[at], paper, owned, found[at])
-    suggestions.push(Suggestion { target, recipes })
+    recipes = recipes_for(target.color, wanted[at], ground, owned, found[at])
+    suggestions.push(Suggestion { target, ground, recipes })
   }
 
   prove if has_no_repeats(paints) { has_no_repeats(owned) }
@@ -310,50 +312,51 @@ pub fn suggest(paper: Color, paints: [Paint], targets: [Target]) -> List<Suggest
 // The rest of this file is the terms of those claims. No code runs it, and it's kept apart from
 // `color_on` and the search so that a slip in them can't change the claims too.
 
-fn coated(ground: pigment.Reflectance, coat: Coat) -> pigment.Reflectance {
-  coat.paint.pigment().layer(F64(coat.strength) / 100).over(ground)
+fn coated(beneath: pigment.Reflectance, coat: Coat) -> pigment.Reflectance {
+  coat.paint.pigment().layer(F64(coat.strength) / 100).over(beneath)
 }
 
-// The color of one even wash over another on the paper.
-fn two_washes(paper: Color, first: Coat, second: Coat) -> Color {
-  pigment.color_of(coated(coated(pigment.reflectance_of(paper), first), second))
+// The color of one even wash over another on the ground.
+fn two_washes(ground: Color, first: Coat, second: Coat) -> Color {
+  pigment.color_of(coated(coated(pigment.reflectance_of(ground), first), second))
 }
 
-fn one_wash(paper: Color, coat: Coat) -> Color {
-  pigment.color_of(coated(pigment.reflectance_of(paper), coat))
+fn one_wash(ground: Color, coat: Coat) -> Color {
+  pigment.color_of(coated(pigment.reflectance_of(ground), coat))
 }
 
-spec fn is_made_by(color: Color, paper: Color, coats: [Coat]) -> Bool {
+spec fn is_made_by(color: Color, ground: Color, coats: [Coat]) -> Bool {
   match coats {
-    [] => color == paper
-    [only] => color == one_wash(paper, only)
-    [first, second] => color == two_washes(paper, first, second)
+    [] => color == ground
+    [only] => color == one_wash(ground, only)
+    [first, second] => color == two_washes(ground, first, second)
     else => false
   }
 }
 
 // These are optional because a proof takes them to be none if the floating-point arithmetic panics.
-fn look_of(paper: Color, first: Coat, second: Coat) -> Oklab? {
-  Oklab(two_washes(paper, first, second))
+fn look_of(ground: Color, first: Coat, second: Coat) -> Oklab? {
+  Oklab(two_washes(ground, first, second))
 }
 
-fn lone_look_of(paper: Color, coat: Coat) -> Oklab? { Oklab(one_wash(paper, coat)) }
+fn lone_look_of(ground: Color, coat: Coat) -> Oklab? { Oklab(one_wash(ground, coat)) }
 
 fn plain_look_of(color: Color) -> Oklab? { Oklab(color) }
 
-spec fn Recipe.answers(self, target: Color, paper: Color, paints: [Paint]) -> Bool {
+spec fn Recipe.answers(self, target: Color, ground: Color, paints: [Paint]) -> Bool {
   @target == target
-    and is_made_by(@color, paper, @coats)
+    and is_made_by(@color, ground, @coats)
     and every coat in @coats { paints.has(coat.paint) }
 }
 
-spec fn answers(suggestion: Suggestion, target: Target, paper: Color, paints: [Paint]) -> Bool {
-  suggestion.target == target
-    and every recipe in suggestion.recipes { recipe.answers(target.color, paper, paints) }
+spec fn answers(suggestion: Suggestion, target: Target, ground: Color, paints: [Paint]) -> Bool {
+  identical(suggestion.target, target)
+    and suggestion.ground == ground
+    and every recipe in suggestion.recipes { recipe.answers(target.color, ground, paints) }
 }
 
 // There's a recipe for each pair of the paints, up to three. So one paint is enough for one.
-// Bare paper takes the place of them all, but isn't offered if there's no paint.
+// The bare ground takes the place of them all, but isn't offered if there's no paint.
 spec fn are_enough(recipes: [Recipe], paint_count: Int) -> Bool {
   if any recipe in recipes { recipe.coats.is_empty() } {
     recipes.size == 1 and paint_count > 0
@@ -364,15 +367,15 @@ spec fn are_enough(recipes: [Recipe], paint_count: Int) -> Bool {
 
 // Whether one paint under another ranks no better than this at any strengths. If they're the same
 // paint, nor does one wash of it.
-spec fn is_unbeaten(rank: Rank, paper: Color, under: Paint, over: Paint, wanted: Oklab) -> Bool {
+spec fn is_unbeaten(rank: Rank, ground: Color, under: Paint, over: Paint, wanted: Oklab) -> Bool {
   (every first: Strength, second: Strength {
-    look_of(paper, Coat { paint: under, strength: first }, Coat { paint: over, strength: second })
+    look_of(ground, Coat { paint: under, strength: first }, Coat { paint: over, strength: second })
         is some(rival)
       and rank <= (rival.squared_distance(wanted), first + second, 2)
   })
     and if under == over {
       every strength: Strength {
-        lone_look_of(paper, Coat { paint: under, strength }) is some(rival)
+        lone_look_of(ground, Coat { paint: under, strength }) is some(rival)
           and rank <= (rival.squared_distance(wanted), strength, 1)
       }
     }
@@ -386,9 +389,9 @@ spec fn Recipe.rank(self, look: Oklab, wanted: Oklab) -> Rank {
   }
 }
 
-spec fn Recipe.holds_off(self, paper: Color, under: Paint, over: Paint, wanted: Oklab) -> Bool {
+spec fn Recipe.holds_off(self, ground: Color, under: Paint, over: Paint, wanted: Oklab) -> Bool {
   plain_look_of(@color) is some(look)
-    and is_unbeaten(@rank(look, wanted), paper, under, over, wanted)
+    and is_unbeaten(@rank(look, wanted), ground, under, over, wanted)
 }
 
 spec fn Recipe.is_made_of(self, one: Paint, other: Paint) -> Bool {
@@ -399,22 +402,22 @@ spec fn Recipe.is_made_of(self, one: Paint, other: Paint) -> Bool {
 }
 
 // No wash or two of these paints beat a recipe, unless an earlier recipe has that pair of paints.
-spec fn are_closest(recipes: [Recipe], paper: Color, paints: [Paint], wanted: Oklab) -> Bool {
+spec fn are_closest(recipes: [Recipe], ground: Color, paints: [Paint], wanted: Oklab) -> Bool {
   every place, recipe in recipes {
     every under in paints {
       every over in paints {
-        recipe.holds_off(paper, under, over, wanted)
+        recipe.holds_off(ground, under, over, wanted)
           or any earlier in 0..place { recipes[earlier].is_made_of(under, over) }
       }
     }
   }
 }
 
-// Whether no one wash comes closer than the recipe, and it's bare paper unless it's closer than
-// that.
-spec fn Recipe.is_worth_laying(self, paper: Color, paints: [Paint], wanted: Oklab) -> Bool {
+// Whether no one wash comes closer than the recipe, and it's the bare ground unless it's closer
+// than that.
+spec fn Recipe.is_worth_laying(self, ground: Color, paints: [Paint], wanted: Oklab) -> Bool {
   plain_look_of(@color) is some(look)
-    and plain_look_of(paper) is some(bare)
+    and plain_look_of(ground) is some(bare)
     and (if @coats.is_empty() {
       look == bare
     } else {
@@ -422,7 +425,7 @@ spec fn Recipe.is_worth_laying(self, paper: Color, paints: [Paint], wanted: Okla
     })
     and every paint in paints {
       every strength: Strength {
-        lone_look_of(paper, Coat { paint, strength }) is some(rival)
+        lone_look_of(ground, Coat { paint, strength }) is some(rival)
           and look.squared_distance(wanted) <= rival.squared_distance(wanted)
       }
     }

@@ -167,3 +167,13 @@ test "any paint at full strength looks as it was written, in a swatch and in a p
   expect color_on(study.paper.color, [Coat { paint: study.paints[0], strength: 100 }]) == recorded
   expect previewing.preview(study).painting.pixels == [recorded]
 }
+
+test "recipes start from the ground that they're given" {
+  sheet = sheet_with("target dusk #6b5b8a")
+  yellow = colors.rgb(0xf9, 0xed, 0xa7)
+  suggestion = suggest(yellow, sheet.paints, sheet.targets())[0]
+  expect suggestion.ground == yellow
+  expect suggestion.recipes[0].coats.map(coat => "{coat.paint.name} {coat.strength}")
+    == ["madder 19", "lapis 44"]
+  expect suggestion.recipes[0].color == colors.rgb(0x67, 0x5d, 0x74)
+}

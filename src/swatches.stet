@@ -16,46 +16,46 @@ fn patch(x: Int, y: Int, width: Int, height: Int, color: Color) -> Html {
 
 fn label(x: Int, y: Int, text: Str) -> Html { "<text x='{x}' y='{y}'>{text}</text>" }
 
-// This one is written on the paper, which may be dark.
-fn target_label(paper: Color, x: Int, y: Int) -> Html {
-  ink = if paper.to_oklab().0 < 0.6 { "#eeeeee" } else { "#555555" }
+// This one is written on the ground, which may be dark.
+fn target_label(ground: Color, x: Int, y: Int) -> Html {
+  ink = if ground.to_oklab().0 < 0.6 { "#eeeeee" } else { "#555555" }
   "<text x='{x}' y='{y}' fill='{ink}' font-size='11'>target</text>"
 }
 
 // Two washes overlap, as she would test them.
-fn washes(recipe: Recipe, paper: Color, x: Int, y: Int) -> List<Html> {
+fn washes(recipe: Recipe, ground: Color, x: Int, y: Int) -> List<Html> {
   match recipe.coats {
     [] => []
     [_] => [patch(x + 48, y + 10, 184, 56, recipe.color)]
     [first, second] => [
-      patch(x + 12, y + 10, 184, 56, color_on(paper, [first])),
-      patch(x + 84, y + 20, 184, 56, color_on(paper, [second])),
+      patch(x + 12, y + 10, 184, 56, color_on(ground, [first])),
+      patch(x + 84, y + 20, 184, 56, color_on(ground, [second])),
       patch(x + 84, y + 20, 112, 46, recipe.color),
     ]
     else => panic("a recipe has at most two washes")
   }
 }
 
-// The washes are on a scrap of the paper. The target lies against the color that they make with no
+// The washes are on a scrap of the ground. The target lies against the color that they make with no
 // gap, where the eye is best at seeing a difference.
-fn card(recipe: Recipe, paper: Color, x: Int, y: Int) -> Html {
-  parts = [patch(x, y, 280, 116, paper)] + washes(recipe, paper, x, y) + [
+fn card(recipe: Recipe, ground: Color, x: Int, y: Int) -> Html {
+  parts = [patch(x, y, 280, 116, ground)] + washes(recipe, ground, x, y) + [
     patch(x + 104, y + 66, 72, 40, recipe.target),
-    target_label(paper, x + 182, y + 102),
+    target_label(ground, x + 182, y + 102),
     label(x, y + 134, report.steps(recipe)),
     label(x, y + 151, report.outcome(recipe)),
   ]
   "<g>{parts}</g>\n"
 }
 
-fn row(suggestion: Suggestion, paper: Color, y: Int, column_width: Int) -> List<Html> {
+fn row(suggestion: Suggestion, y: Int, column_width: Int) -> List<Html> {
   var parts: List<Html> = [
     patch(margin, y, 18, 18, suggestion.target.color),
     "<text x='{margin + 26}' y='{y + 14}' font-weight='bold'>{heading(suggestion)}</text>\n",
   ]
   if suggestion.recipes.is_empty() { parts.push(label(margin, y + 44, report.no_recipe)) }
   for at, recipe in suggestion.recipes {
-    parts.push(card(recipe, paper, margin + at * column_width, y + 28))
+    parts.push(card(recipe, suggestion.ground, margin + at * column_width, y + 28))
   }
 
   parts
@@ -74,11 +74,11 @@ fn column_width_for(suggestions: [Suggestion]) -> Int {
   longest * character_width + margin
 }
 
-pub fn svg(suggestions: [Suggestion], paper: Color) -> Text {
+pub fn svg(suggestions: [Suggestion]) -> Text {
   column_width = column_width_for(suggestions)
   var parts = List<Html>(), columns = 1
   for at, suggestion in suggestions {
-    parts.append(row(suggestion, paper, margin + at * row_height, column_width))
+    parts.append(row(suggestion, margin + at * row_height, column_width))
     columns = max(columns, suggestion.recipes.size)
   }
 

@@ -22,7 +22,7 @@ fn patches_on(card: Str) -> List<Text> {
 
 test "every recipe is drawn beside its target, with just the washes that it names and its miss" {
   suggestions = suggestions_for("target apricot #eea86c\ntarget sky #80c0ff\ntarget snow white")
-  cards = svg(suggestions, cream).split_text("<g>").list()[1..].map(text => Text(text))
+  cards = svg(suggestions).split_text("<g>").list()[1..].map(text => Text(text))
   all_recipes = suggestions.flat_map(suggestion => suggestion.recipes)
   expect cards.size == 7 and all_recipes.size == 7
   expect Set.of(all_recipes.map(recipe => recipe.coats.size)).size == 3
@@ -38,7 +38,7 @@ test "every recipe is drawn beside its target, with just the washes that it name
 }
 
 test "a name can't add markup" {
-  expect svg(suggestions_for("target <b>&co red"), cream).contains("&lt;b&gt;&amp;co #ff0000")
+  expect svg(suggestions_for("target <b>&co red")).contains("&lt;b&gt;&amp;co #ff0000")
 }
 
 test "a long name gets room" {
@@ -46,14 +46,14 @@ test "a long name gets room" {
 }
 
 test "the picture says why it has no swatches" {
-  expect svg([], cream).contains("the sheet has no targets")
+  expect svg([]).contains("the sheet has no targets")
   unmixable = preview_of("paper 1 1 white\ntarget rose pink").suggestions
-  expect svg(unmixable, cream).contains("no recipe")
+  expect svg(unmixable).contains("no recipe")
 }
 
 // A recipe that lay past the picture's edge, or under another, would hide its miss.
 test "every miss has its own place inside the picture" {
-  picture = svg(suggestions_for("target a tan\ntarget b teal\ntarget c plum"), cream)
+  picture = svg(suggestions_for("target a tan\ntarget b teal\ntarget c plum"))
   (width, height) = (number_after(picture, "width=\""), number_after(picture, "height=\""))
   var places = List<(Int, Int)>()
   for element in picture.split_text("<text") {
