@@ -1,4 +1,5 @@
 // The Kubelka-Munk model of a layer of paint, worked out separately for red, green and blue light.
+import arrays
 import colors { Color }
 
 // The fraction of red, green and blue light that a surface sends back, each from 0 to 1.
@@ -29,6 +30,19 @@ pub fn reflectance_of(color: Color) -> Reflectance {
 
 pub fn color_of(reflectance: Reflectance) -> Color {
   colors.rgb(level_of(reflectance[0]), level_of(reflectance[1]), level_of(reflectance[2]))
+}
+
+// The color that these blend into from a distance, where it's their light that adds up.
+pub fn average(samples: [Color]) -> Color {
+  require not samples.is_empty()
+
+  lights = List.filled_by(256, level => light_at(F64(level)))
+  var total: Reflectance = [0, 0, 0]
+  for sample in samples {
+    for channel, level in channels_of(sample) { total[channel] += lights[level] }
+  }
+
+  color_of(arrays.map(total, light => light / F64(samples.size)))
 }
 
 // No paint can look lighter over black than it does over white.

@@ -58,3 +58,28 @@ test "blue glazed over yellow makes green" {
   mixed = color_of(blue.layer(1).over(yellow.layer(1).over(reflectance_of(gray(255)))))
   expect mixed.green() > 2 * Int(mixed.red()) and mixed.green() > 2 * Int(mixed.blue())
 }
+
+expect average([gray(0), gray(255)]) == gray(0xbc)
+expect average([colors.rgb(255, 0, 0), colors.rgb(0, 0, 255)]) == colors.rgb(0xbc, 0, 0xbc)
+
+test "one color averages to itself" {
+  for level in 0..=255 { expect average(List.filled(999, gray(level))) == gray(level) }
+}
+
+// This has sRGB's published formula, and none of the program's.
+fn linear(level: F64) -> F64 {
+  share = level / 255
+  if share <= 0.04045 { share / 12.92 } else { ((share + 0.055) / 1.055).pow(2.4) }
+}
+
+test "an average is the level that's nearest to the mean of the light" (
+  first: [u8; 3],
+  rest: List<[u8; 3]>,
+) {
+  samples = rest + [first]
+  found = channels_of(average(samples.map(sample => colors.rgb(sample[0], sample[1], sample[2]))))
+  for channel, level in found {
+    mean = samples.sum(sample => linear(F64(sample[channel]))) / F64(samples.size)
+    expect linear(F64(level) - 0.500001) <= mean <= linear(F64(level) + 0.500001)
+  }
+}
