@@ -24,9 +24,17 @@ claim never uses files except [run]
 fn run(sheet_path: Path, folder: Path) {
   claim never uses files except [files.read, io.make_folders, io.save]
 
-  // Nothing is made or saved until the whole sheet has been read without a mistake.
-  claim before io.make_folders(_, _) { reading.read_sheet returned _ }
-  claim before io.save(_, _, _) { reading.read_sheet returned _ }
+  // Nothing is made or saved until the whole sheet has been read and painted without a mistake.
+  claim before io.make_folders(_, _) {
+    reading.read_sheet returned _ and previewing.preview returned _
+  }
+
+  claim before io.save(_, _, _) {
+    reading.read_sheet returned _ and previewing.preview returned _
+  }
+
+  // Nor is anything printed.
+  claim before io.write_stdout(_) { previewing.preview returned _ }
 
   // A file is only saved once it has been found not to be the sheet.
   claim before io.save(path, _, _) { io.is_same_file(sheet_path, path) returned false }
@@ -45,6 +53,7 @@ fn run(sheet_path: Path, folder: Path) {
   }
 
   sheet = reading.read_sheet(reading.text_of(io.read(sheet_path)))
+  preview = previewing.preview(sheet)
   painting_path: Path = "{folder}/painting.ppm"
   swatches_path: Path = "{folder}/swatches.svg"
   io.make_folders(folder)
@@ -52,7 +61,6 @@ fn run(sheet_path: Path, folder: Path) {
     fail WouldOverwriteSheet {}
   }
 
-  preview = previewing.preview(sheet)
   io.save(painting_path, preview.painting.ppm())
   io.save(swatches_path, swatches.svg(preview.suggestions))
   io.write_stdout(report.report(preview.suggestions))

@@ -1,5 +1,7 @@
 // These tests run the real main on a simulated machine.
-import server/scenarios { CommandResult, read_file, read_file_bytes, run_command, write_file }
+import server/scenarios {
+  CommandResult, main_host, read_file, read_file_bytes, run_command, write_file,
+}
 
 const study = """
   paper 2 1 #fdf8ee
@@ -204,4 +206,69 @@ test "a typo in a color is a mistake, and doesn't change the paint" with scenari
     expect outcome.stderr.starts_with("watercolor: line 2: expected a number from 0 to 255")
     expect read_file_bytes("out/painting.ppm") is none and read_file("out/swatches.svg") is none
   })
+}
+
+test "a passage's ground has just the washes above it, and a plain target's has none"
+    with scenarios {
+  expect_recipes(
+    """
+      paper 120 80 #fbf7ec
+      paint lapis over-white #2440a8 over-black #0a1238 granulation 60
+      paint madder over-white #c42a52 over-black #1e050b granulation 10
+      paint weld over-white #f7cf27 over-black #3a3008 granulation 0
+      target before #6b5b8a over rectangle 20,20 100,60
+      wash weld 20 circle 0,0 999
+      target after #6b5b8a over rectangle 20,20 100,60
+      target plain #6b5b8a
+      wash madder 40 circle 60,40 30
+      """,
+    """
+      before #6b5b8a over #fbf7ec
+        lapis 40, then madder 27: #6e5993 misses by 1.8 (close)
+        lapis 63, then weld 14: #4e668d misses by 5.0 (clearly different)
+        lapis 66: #4764b3 misses by 7.9 (clearly different)
+      after #6b5b8a over #f9eda7
+        madder 19, then lapis 44: #675d74 misses by 3.9 (close)
+        lapis 61: #4d6684 misses by 5.5 (clearly different)
+        lapis 61, then weld 1: #4e6682 misses by 5.5 (clearly different)
+      plain #6b5b8a
+        lapis 40, then madder 27: #6e5993 misses by 1.8 (close)
+        lapis 63, then weld 14: #4e668d misses by 5.0 (clearly different)
+        lapis 66: #4764b3 misses by 7.9 (clearly different)
+      """,
+  )
+}
+
+test "a ground is averaged as light, without what's reserved or off the paper" with scenarios {
+  expect_recipes(
+    """
+      paper 100 40 #ffffff
+      paint ink over-white #101010 over-black #101010 granulation 0
+      wash ink 100 rectangle -50,-50 50,90
+      target half #808080 over rectangle -20,10 100,30
+      target moon #f0f0f0 over circle 25,20 14
+      reserve circle 25,20 8
+      """,
+    """
+      half #808080 over #c5c5c5
+        ink 10: #828282 misses by 0.7 (hard to tell apart)
+      moon #f0f0f0 over #101010
+        leave as it is: #101010 misses by 78.3 (clearly different)
+      """,
+  )
+}
+
+fn expect_mistake(sheet: Str, message: Str) {
+  with_tool(() => {
+    write_file("study.txt", sheet)
+    expect run_command("study.txt out") == refusal(1, message)
+    expect not main_host().edit_disk(disk => disk.is_folder("out"))
+  })
+}
+
+const no_pixels = "this passage has no pixels: its shape is off the paper, too thin or all reserved"
+
+test "a passage with no pixels is a mistake, and nothing is printed, made or saved" with scenarios {
+  shape = each("circle 9,9 2", "rectangle 0,0 1,1", "rectangle 2,0 2,1")
+  expect_mistake("{study}\ntarget a red\ntarget b red over {shape}", "line 6: {no_pixels}")
 }

@@ -2,7 +2,7 @@
 import vectors { vec2 }
 import ./pigment
 import ./shapes { Shape }
-import ./sheet { Paint, Paper, Sheet, Target, Wash, default_tooth, max_side }
+import ./sheet { Paint, Paper, Passage, Sheet, Target, Wash, default_tooth, max_side }
 import ./words { Problem, Words, max_length, unexpected }
 
 // This is just over a pixel's diagonal, so the stroke covers the center of each pixel that its
@@ -16,7 +16,7 @@ table Entry | form: Str {
   paint     | "paint NAME over-white COLOR over-black COLOR [granulation PERCENT] [unowned]"
   wash      | "wash PAINT STRENGTH [to STRENGTH] [soft WIDTH] SHAPE"
   reserve   | "reserve SHAPE"
-  target    | "target NAME COLOR"
+  target    | "target NAME COLOR [over SHAPE]"
 }
 
 type ShapeKind = rectangle | circle | ellipse | polygon | blob | stroke
@@ -79,8 +79,17 @@ fn read_wash(edit line: Words, paints: [Paint]) -> Wash {
   Wash { paint, strength, bottom_strength, softness, shape: read_shape(edit line) }
 }
 
+fn read_target(edit line: Words, line_number: Int) -> Target {
+  var target = Target { name: line.name(), color: line.color() }
+  if line.accept("over") {
+    target.passage = Passage { shape: read_shape(edit line), line: line_number }
+  }
+
+  target
+}
+
 // The paper comes first, so there's no sheet until it has been read.
-fn read_entry(entry: Entry, edit line: Words, edit so_far: Sheet?) {
+fn read_entry(entry: Entry, edit line: Words, line_number: Int, edit so_far: Sheet?) {
   edit sheet = so_far else {
     if entry is not :paper {
       fail Problem { message: "a sheet has to begin with its paper" }
@@ -95,7 +104,7 @@ fn read_entry(entry: Entry, edit line: Words, edit so_far: Sheet?) {
     :paint => sheet.paints.push(read_paint(edit line, sheet.paints))
     :wash => sheet.steps.push(:wash(read_wash(edit line, sheet.paints)))
     :reserve => sheet.reserves.push(read_shape(edit line, least_reserved_stroke_width))
-    :target => sheet.steps.push(:target(Target { name: line.name(), color: line.color() }))
+    :target => sheet.steps.push(:target(read_target(edit line, line_number)))
   }
 }
 
@@ -104,7 +113,7 @@ fn is_unusual_break(c: Char) -> Bool {
   c is '\r' | '\u{b}' | '\u{c}' | '\u{85}' | '\u{2028}' | '\u{2029}'
 }
 
-fn read_line(text: Str, edit so_far: Sheet?) {
+fn read_line(text: Str, line_number: Int, edit so_far: Sheet?) {
   if text.trim().char_list().any(is_unusual_break) {
     fail Problem { message: "this line holds an unusual line break; retype it with Return" }
   }
@@ -116,7 +125,7 @@ fn read_line(text: Str, edit so_far: Sheet?) {
   word = line.next(wanted)
   entry = Entry.from_name(word) else fail unexpected(word, wanted)
   {
-    read_entry(entry, edit line, edit so_far)
+    read_entry(entry, edit line, line_number, edit so_far)
     line.finish()
   } catch problem {
     fail Problem { message: "{problem.message} ({entry.form})" }
@@ -137,7 +146,7 @@ pub fn read_sheet(text: Str) -> Sheet {
 
   // Some editors put a byte-order mark at the start of a file.
   for index, line in text.trim_prefix("\u{feff}").lines() {
-    read_line(line, edit so_far) catch problem {
+    read_line(line, index + 1, edit so_far) catch problem {
       fail Mistake { line: index + 1, message: problem.message }
     }
   }

@@ -92,6 +92,7 @@ type Line =
   | wash(u8, sheet.Percent, sheet.Percent, u8)
   | reserve(i8, i8)
   | target(u8)
+  | passage(i8)
   | comment
 
 // The claims start from a Sheet, so they'd all still hold if reading dropped or changed an entry.
@@ -120,6 +121,11 @@ test "every entry is kept as it was written, in any order and number" (lines: Li
       :target(red) => {
         text.add("target same rgb({red},1,2)")
         expected.steps.push(:target(Target { name: "same", color: colors.rgb(red, 1, 2) }))
+      }
+      :passage(x) => {
+        text.add("target same #010203 over circle {x},2 3")
+        passage = Passage { shape: shapes.ellipse(vec2(F64(x), 2), vec2(3, 3)), line: at + 3 }
+        expected.steps.push(:target(Target { name: "same", color: colors.rgb(1, 2, 3), passage }))
       }
       :comment => text.add("// reserve circle 1,1 1")
     }
@@ -211,4 +217,10 @@ test "a color's other forms can't be written as one word" {
   function = each("hwb(", "lab(", "lch(", "oklab(", "oklch(", "color(srgb,")
   numbers = each("300,0,0", "300,0%,0%", "300+0+0", "300%0%0%")
   expect complaint("target a {function}{numbers})").starts_with("expected a solid color")
+}
+
+test "a target's passage needs both `over` and a shape" {
+  expect complaint("target a red circle 1,1 1")
+    == "expected the end of the line, but found 'circle'"
+  expect complaint("target a red over").ends_with("or stroke, but the line ends")
 }

@@ -2,6 +2,7 @@
 import colors { Color }
 import ./pigment
 import ./recipes { Recipe, Suggestion }
+import ./sheet { Target }
 
 pub const no_recipe = "no recipe: you own none of the sheet's paints"
 
@@ -17,11 +18,15 @@ pub fn hex(color: Color) -> Text {
 }
 
 pub fn heading(suggestion: Suggestion) -> Text {
-  "{suggestion.target.name} {hex(suggestion.target.color)}"
+  wanted = "{suggestion.target.name} {hex(suggestion.target.color)}"
+  if suggestion.target.passage is none { wanted } else { "{wanted} over {hex(suggestion.ground)}" }
 }
 
-pub fn steps(recipe: Recipe) -> Text {
-  if recipe.coats.is_empty() { return "bare paper" }
+pub fn steps(recipe: Recipe, target: Target) -> Text {
+  if recipe.coats.is_empty() {
+    return if target.passage is none { "bare paper" } else { "leave as it is" }
+  }
+
   recipe.coats.map(coat => "{coat.paint.name} {coat.strength}").join(", then ")
 }
 
@@ -30,9 +35,9 @@ pub fn outcome(recipe: Recipe) -> Text {
 }
 
 // The miss is spelled out here apart from `outcome`, so that the claim says which number is shown.
-spec fn line_for(recipe: Recipe) -> [u8] {
+spec fn line_for(recipe: Recipe, target: Target) -> [u8] {
   miss = signed_decimal(recipe.miss / 10) + "." + signed_decimal(recipe.miss % 10)
-  "  {steps(recipe)}: {hex(recipe.color)} misses by ".bytes
+  "  {steps(recipe, target)}: {hex(recipe.color)} misses by ".bytes
     + miss
     + " ({verdict(recipe.miss)})\n".bytes
 }
@@ -42,7 +47,7 @@ spec fn section_for(suggestion: Suggestion) -> [u8] {
     + if suggestion.recipes.is_empty() {
       "  {no_recipe}\n".bytes
     } else {
-      suggestion.recipes.flat_map(recipe => line_for(recipe))
+      suggestion.recipes.flat_map(recipe => line_for(recipe, suggestion.target))
     }
 }
 
@@ -54,7 +59,9 @@ pub fn report(suggestions: [Suggestion]) -> Text {
   for suggestion in suggestions {
     text.add("{heading(suggestion)}\n")
     if suggestion.recipes.is_empty() { text.add("  {no_recipe}\n") }
-    for recipe in suggestion.recipes { text.add("  {steps(recipe)}: {outcome(recipe)}\n") }
+    for recipe in suggestion.recipes {
+      text.add("  {steps(recipe, suggestion.target)}: {outcome(recipe)}\n")
+    }
   }
 
   text

@@ -35,7 +35,11 @@ pub data Wash {
   shape: Shape,
 }
 
-pub data Target { name: Text, color: Color }
+// A part of the painting. Some mistakes in it only show as it's painted, so it keeps its line.
+pub data Passage { shape: Shape, line: Int }
+
+// With no passage, its recipes are for bare paper.
+pub data Target { name: Text, color: Color, passage: Passage? = none }
 
 pub type Step = wash(Wash) | target(Target)
 

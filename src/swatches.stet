@@ -38,11 +38,12 @@ fn washes(recipe: Recipe, ground: Color, x: Int, y: Int) -> List<Html> {
 
 // The washes are on a scrap of the ground. The target lies against the color that they make with no
 // gap, where the eye is best at seeing a difference.
-fn card(recipe: Recipe, ground: Color, x: Int, y: Int) -> Html {
+fn card(recipe: Recipe, suggestion: Suggestion, x: Int, y: Int) -> Html {
+  ground = suggestion.ground
   parts = [patch(x, y, 280, 116, ground)] + washes(recipe, ground, x, y) + [
     patch(x + 104, y + 66, 72, 40, recipe.target),
     target_label(ground, x + 182, y + 102),
-    label(x, y + 134, report.steps(recipe)),
+    label(x, y + 134, report.steps(recipe, suggestion.target)),
     label(x, y + 151, report.outcome(recipe)),
   ]
   "<g>{parts}</g>\n"
@@ -55,7 +56,7 @@ fn row(suggestion: Suggestion, y: Int, column_width: Int) -> List<Html> {
   ]
   if suggestion.recipes.is_empty() { parts.push(label(margin, y + 44, report.no_recipe)) }
   for at, recipe in suggestion.recipes {
-    parts.push(card(recipe, suggestion.ground, margin + at * column_width, y + 28))
+    parts.push(card(recipe, suggestion, margin + at * column_width, y + 28))
   }
 
   parts
@@ -67,7 +68,8 @@ fn column_width_for(suggestions: [Suggestion]) -> Int {
   for suggestion in suggestions {
     longest = max(longest, heading(suggestion).size + 3)
     for recipe in suggestion.recipes {
-      longest = max(longest, max(report.steps(recipe).size, report.outcome(recipe).size))
+      steps = report.steps(recipe, suggestion.target)
+      longest = max(longest, max(steps.size, report.outcome(recipe).size))
     }
   }
 

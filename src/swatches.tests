@@ -32,7 +32,7 @@ test "every recipe is drawn beside its target, with just the washes that it name
     if recipe.coats.size == 2 { expected.push("46 {hex(recipe.color)}") }
     expected.push("40 {hex(recipe.target)}")
     expect patches_on(cards[at]) == expected
-    expect cards[at].contains(report.steps(recipe))
+    expect cards[at].contains(report.steps(recipe, suggestions[0].target))
     expect cards[at].contains("misses by {(F64(recipe.miss) / 10).to_fixed(1)} ")
   }
 }
@@ -71,4 +71,25 @@ test "every miss has its own place inside the picture" {
 fn number_after(text: Str, prefix: Str) -> Int {
   rest = text.cut_text(prefix).1 else panic("there's no {prefix}")
   rest[..rest.skip(0, ascii_set("-0123456789"))].to_int() else panic("there's no number")
+}
+
+test "a passage's recipes are drawn on its ground, in the words that are printed" {
+  suggestions = suggestions_for("""
+    wash weld 60 circle 0,0 99
+    target apricot #eea86c over circle 0,0 9
+    target snow white over circle 0,0 9
+    """)
+  ground = suggestions[0].ground
+  picture = svg(suggestions)
+  expect ground != cream and picture.contains(">apricot #eea86c over {hex(ground)}<")
+
+  cards = picture.split_text("<g>").list()[1..].map(text => Text(text))
+  expect cards.size == 4 and cards.all(card => patches_on(card)[0] == "116 {hex(ground)}")
+  for at, recipe in suggestions[0].recipes {
+    for order, coat in recipe.coats {
+      expect patches_on(cards[at])[order + 1] == "56 {hex(color_on(ground, [coat]))}"
+    }
+  }
+
+  expect cards[3].contains(">leave as it is<") and not picture.contains("bare paper")
 }
