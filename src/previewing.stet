@@ -1,17 +1,26 @@
 // Works down a sheet, laying its washes and answering its targets in the order that they're listed.
+import ./difference
 import ./painting { Canvas, Painting, color_under, keeps_every_grain }
 import ./passages
 import ./pouring
 import ./reading { Mistake }
-import ./recipes { Suggestion }
+import ./recipes { AsPainted, Coat, Suggestion }
+import ./report
 import ./settling
-import ./sheet { Paint, Passage, Sheet, Step, Target, Wash }
+import ./sheet { Glaze, Paint, Passage, Sheet, Step, Target, Wash }
 import ./surface { Surface }
 
 // There's a suggestion for each target, in the sheet's order.
 pub data Preview { painting: Painting, suggestions: List<Suggestion> }
 
-fn answer(target: Target, passage: Passage, paints: [Paint], canvas: Canvas) -> Suggestion {
+// A glaze's recipe is only ever missing if fewer than three are listed, and so one or none.
+fn unlisted(glaze: Glaze, suggestion: Suggestion) -> Text {
+  only = suggestion.recipes.first() else return report.no_recipe
+  "there's no recipe {glaze.recipe}: the only one is '{report.steps(only, suggestion.target)}'"
+}
+
+// Finds the recipes for a passage as it is now. If it's a glaze's, this lays the chosen one.
+fn answer(target: Target, passage: Passage, paints: [Paint], edit canvas: Canvas) -> Suggestion {
   pixels = passages.pixels_of(passage.shape, canvas.surface)
   if pixels.is_empty() {
     fail Mistake {
@@ -20,7 +29,23 @@ fn answer(target: Target, passage: Passage, paints: [Paint], canvas: Canvas) -> 
     }
   }
 
-  recipes.suggest(passages.average(pixels, canvas), paints, [target])[0]
+  suggestion = recipes.suggest(passages.average(pixels, canvas), paints, [target])[0]
+  glaze = passage.glaze else return suggestion
+  recipe = suggestion.recipes.get(glaze.recipe - 1)
+    else fail Mistake { line: passage.line, message: unlisted(glaze, suggestion) }
+  for Coat { paint, strength } in recipe.coats {
+    canvas.lay(Wash {
+      paint,
+      strength,
+      bottom_strength: strength,
+      softness: glaze.softness,
+      shape: copy passage.shape,
+    })
+  }
+
+  color = passages.average(pixels, canvas)
+  miss = difference.tenths_apart(color, target.color)
+  Suggestion { ..suggestion, as_painted: AsPainted { recipe: glaze.recipe, color, miss } }
 }
 
 pub fn preview(sheet: Sheet) -> Preview {
@@ -41,7 +66,10 @@ pub fn preview(sheet: Sheet) -> Preview {
 
   // Each wash deposits its own paint on the pixels that it was poured on, and every grain of it.
   claim if succeeds {
-    identical(result.painting.deposits.map(deposit => deposit.wash), washes_in(sheet.steps))
+    identical(
+      result.painting.deposits.map(deposit => deposit.wash),
+      written_out(sheet.steps, result.suggestions),
+    )
   }
 
   claim if succeeds {
@@ -68,7 +96,7 @@ pub fn preview(sheet: Sheet) -> Preview {
     match step {
       :wash(wash) => canvas.lay(wash)
       :target(target) => if target.passage is some(passage) {
-        suggestions.push(answer(target, passage, sheet.paints, canvas))
+        suggestions.push(answer(target, passage, sheet.paints, edit canvas))
       } else {
         suggestions.push(on_paper[plain_count])
         plain_count += 1
@@ -79,6 +107,26 @@ pub fn preview(sheet: Sheet) -> Preview {
   Preview { painting: canvas.painting(), suggestions }
 }
 
-spec fn washes_in(steps: [Step]) -> [Wash] {
-  steps.filter_map(step => if step is :wash(wash) { wash } else { none })
+// The washes that she'd write in place of a target. There are none unless it's a glaze.
+spec fn washes_for(suggestion: Suggestion) -> [Wash] {
+  passage = suggestion.target.passage else return []
+  glaze = passage.glaze else return []
+  recipe = suggestion.recipes.get(glaze.recipe - 1) else return []
+  recipe.coats.map(coat => Wash {
+    paint: coat.paint,
+    strength: coat.strength,
+    bottom_strength: coat.strength,
+    softness: glaze.softness,
+    shape: passage.shape,
+  })
+}
+
+// The washes of these steps, with each glaze written out in its place.
+spec fn written_out(steps: [Step], suggestions: [Suggestion]) -> [Wash] {
+  step = steps.last() else return []
+  above = steps[..steps.size - 1]
+  if step is :wash(wash) { return written_out(above, suggestions) + [wash] }
+
+  suggestion = suggestions.last() else return []
+  written_out(above, suggestions[..suggestions.size - 1]) + washes_for(suggestion)
 }

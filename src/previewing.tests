@@ -39,3 +39,29 @@ test "a stroke isn't widened for a passage, though the reserve that's taken from
   ) fails Mistake { line: 4, .. }
   expect previewed("target a red over stroke 2 2,8 20,8") succeeds
 }
+
+test "a glaze is a mistake if she owns no paint, or if a passage is best left as it is" {
+  expect preview_of("""
+    paper 1 1 white
+    paint cobalt over-white #1fa8d8 over-black #0b3448 unowned
+    glaze a #1fa8d8 circle 0,0 9
+    """) fails Mistake { line: 3, message: "no recipe: you own none of the sheet's paints" }
+  number = each(2, 3)
+  expect previewed("glaze a white recipe {number} circle 9,9 9") fails Mistake {
+    line: 4,
+    message: "there's no recipe {number}: the only one is 'leave as it is'",
+  }
+}
+
+test "a mistake in how a line is written comes first, and otherwise the earliest" {
+  (empty, unlisted) = ("glaze a red circle 99,99 1", "glaze b white recipe 2 circle 9,9 9")
+  both = each("{empty}\n{unlisted}", "{unlisted}\n{empty}")
+  expect previewed(both) fails Mistake { line: 4, .. }
+  expect previewed("{both}\nwash ochre 5 circle 1,1 1") fails Mistake { line: 6, .. }
+}
+
+test "a glaze that lays nothing doesn't change how the washes below it wander" {
+  below = "wash lapis 30 circle 14,8 7"
+  expect previewed("glaze a white circle 9,9 9\n{below}").painting.pixels
+    == previewed(below).painting.pixels
+}

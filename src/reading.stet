@@ -2,7 +2,9 @@
 import vectors { vec2 }
 import ./pigment
 import ./shapes { Shape }
-import ./sheet { Paint, Paper, Passage, Sheet, Target, Wash, default_tooth, max_side }
+import ./sheet {
+  Glaze, Paint, Paper, Passage, Sheet, Target, Wash, default_tooth, max_side, recipes_per_target,
+}
 import ./words { Problem, Words, max_length, unexpected }
 
 // This is just over a pixel's diagonal, so the stroke covers the center of each pixel that its
@@ -17,6 +19,7 @@ table Entry | form: Str {
   wash      | "wash PAINT STRENGTH [to STRENGTH] [soft WIDTH] SHAPE"
   reserve   | "reserve SHAPE"
   target    | "target NAME COLOR [over SHAPE]"
+  glaze     | "glaze NAME COLOR [recipe N] [soft WIDTH] SHAPE"
 }
 
 type ShapeKind = rectangle | circle | ellipse | polygon | blob | stroke
@@ -88,6 +91,17 @@ fn read_target(edit line: Words, line_number: Int) -> Target {
   target
 }
 
+fn read_glaze(edit line: Words, line_number: Int) -> Target {
+  (name, color) = (line.name(), line.color())
+  recipe = line.option("recipe", 1, recipes_per_target) else 1
+  glaze = Glaze { recipe, softness: line.option("soft", 1, max_length) else 0 }
+  Target {
+    name,
+    color,
+    passage: Passage { shape: read_shape(edit line), line: line_number, glaze },
+  }
+}
+
 // The paper comes first, so there's no sheet until it has been read.
 fn read_entry(entry: Entry, edit line: Words, line_number: Int, edit so_far: Sheet?) {
   edit sheet = so_far else {
@@ -105,6 +119,7 @@ fn read_entry(entry: Entry, edit line: Words, line_number: Int, edit so_far: She
     :wash => sheet.steps.push(:wash(read_wash(edit line, sheet.paints)))
     :reserve => sheet.reserves.push(read_shape(edit line, least_reserved_stroke_width))
     :target => sheet.steps.push(:target(read_target(edit line, line_number)))
+    :glaze => sheet.steps.push(:target(read_glaze(edit line, line_number)))
   }
 }
 

@@ -93,6 +93,7 @@ type Line =
   | reserve(i8, i8)
   | target(u8)
   | passage(i8)
+  | glaze(sheet.RecipeNumber?, u8)
   | comment
 
 // The claims start from a Sheet, so they'd all still hold if reading dropped or changed an entry.
@@ -125,6 +126,14 @@ test "every entry is kept as it was written, in any order and number" (lines: Li
       :passage(x) => {
         text.add("target same #010203 over circle {x},2 3")
         passage = Passage { shape: shapes.ellipse(vec2(F64(x), 2), vec2(3, 3)), line: at + 3 }
+        expected.steps.push(:target(Target { name: "same", color: colors.rgb(1, 2, 3), passage }))
+      }
+      :glaze(recipe, softness) => {
+        chosen = recipe.map(number => "recipe {number}") else ""
+        soft = if softness == 0 { "" } else { "soft {softness}" }
+        text.add("glaze same #010203 {chosen} {soft} circle 1,2 3")
+        glaze = Glaze { recipe: recipe else 1, softness }
+        passage = Passage { shape: shapes.ellipse(vec2(1, 2), vec2(3, 3)), line: at + 3, glaze }
         expected.steps.push(:target(Target { name: "same", color: colors.rgb(1, 2, 3), passage }))
       }
       :comment => text.add("// reserve circle 1,1 1")
@@ -223,4 +232,11 @@ test "a target's passage needs both `over` and a shape" {
   expect complaint("target a red circle 1,1 1")
     == "expected the end of the line, but found 'circle'"
   expect complaint("target a red over").ends_with("or stroke, but the line ends")
+}
+
+test "a glaze's recipe is 1, 2 or 3, and comes before its softness" {
+  number = each(0, 4)
+  expect complaint("glaze a red recipe {number} circle 1,1 1")
+    == "expected a number from 1 to 3, but found '{number}'"
+  expect complaint("glaze a red soft 2 recipe 1 circle 1,1 1").ends_with("but found 'recipe'")
 }

@@ -6,9 +6,7 @@ import colors { Color }
 import parallel
 import ./difference { Oklab }
 import ./pigment
-import ./sheet { Paint, Target }
-
-const recipes_per_target = 3
+import ./sheet { Paint, RecipeNumber, Target, recipes_per_target }
 
 pub type Strength = Int where 1 <= it <= 100
 
@@ -25,9 +23,17 @@ pub type Recipe {
   claim @coats.size <= 2 and every coat in @coats { coat.paint.is_owned }
   claim @miss == difference.tenths_apart(@color, @target)
 
+// A passage's real average once a glaze has dried, and how far that is from the target.
+pub data AsPainted { recipe: RecipeNumber, color: Color, miss: Size }
+
 // The closest recipe comes first, and each is for a different pair of paints. One wash counts as
 // its paint paired with itself. The bare ground is only ever listed alone.
-pub data Suggestion { target: Target, ground: Color, recipes: List<Recipe> }
+pub data Suggestion {
+  target: Target,
+  ground: Color,
+  recipes: List<Recipe>,
+  as_painted: AsPainted? = none,
+}
 
 fn layer_of(paint: Paint, strength: Strength) -> pigment.Layer {
   paint.pigment().layer(F64(strength) / 100)

@@ -1,7 +1,7 @@
 // Puts recipes into words.
 import colors { Color }
 import ./pigment
-import ./recipes { Recipe, Suggestion }
+import ./recipes { AsPainted, Recipe, Suggestion }
 import ./sheet { Target }
 
 pub const no_recipe = "no recipe: you own none of the sheet's paints"
@@ -30,29 +30,44 @@ pub fn steps(recipe: Recipe, target: Target) -> Text {
   recipe.coats.map(coat => "{coat.paint.name} {coat.strength}").join(", then ")
 }
 
-pub fn outcome(recipe: Recipe) -> Text {
-  "{hex(recipe.color)} misses by {recipe.miss / 10}.{recipe.miss % 10} ({verdict(recipe.miss)})"
+pub fn outcome(color: Color, miss: Size) -> Text {
+  "{hex(color)} misses by {miss / 10}.{miss % 10} ({verdict(miss)})"
+}
+
+pub fn painted_line(painted: AsPainted) -> Text {
+  "recipe {painted.recipe} as painted: {outcome(painted.color, painted.miss)}"
 }
 
 // The miss is spelled out here apart from `outcome`, so that the claim says which number is shown.
+spec fn outcome_for(color: Color, miss: Size) -> [u8] {
+  "{hex(color)} misses by ".bytes
+    + signed_decimal(miss / 10)
+    + "."
+    + signed_decimal(miss % 10)
+    + " ({verdict(miss)})\n".bytes
+}
+
 spec fn line_for(recipe: Recipe, target: Target) -> [u8] {
-  miss = signed_decimal(recipe.miss / 10) + "." + signed_decimal(recipe.miss % 10)
-  "  {steps(recipe, target)}: {hex(recipe.color)} misses by ".bytes
-    + miss
-    + " ({verdict(recipe.miss)})\n".bytes
+  "  {steps(recipe, target)}: ".bytes + outcome_for(recipe.color, recipe.miss)
+}
+
+spec fn last_line_for(suggestion: Suggestion) -> [u8] {
+  painted = suggestion.as_painted else return []
+  "  recipe {painted.recipe} as painted: ".bytes + outcome_for(painted.color, painted.miss)
 }
 
 spec fn section_for(suggestion: Suggestion) -> [u8] {
-  "{heading(suggestion)}\n".bytes
-    + if suggestion.recipes.is_empty() {
-      "  {no_recipe}\n".bytes
-    } else {
-      suggestion.recipes.flat_map(recipe => line_for(recipe, suggestion.target))
-    }
+  listed = if suggestion.recipes.is_empty() {
+    "  {no_recipe}\n".bytes
+  } else {
+    suggestion.recipes.flat_map(recipe => line_for(recipe, suggestion.target))
+  }
+
+  "{heading(suggestion)}\n".bytes + listed + last_line_for(suggestion)
 }
 
 pub fn report(suggestions: [Suggestion]) -> Text {
-  // Every recipe is listed under its target, with its miss.
+  // Every recipe is listed under its target, with its miss, and then how a glaze was painted.
   claim result.bytes == suggestions.flat_map(suggestion => section_for(suggestion))
 
   var text = ""
@@ -60,8 +75,10 @@ pub fn report(suggestions: [Suggestion]) -> Text {
     text.add("{heading(suggestion)}\n")
     if suggestion.recipes.is_empty() { text.add("  {no_recipe}\n") }
     for recipe in suggestion.recipes {
-      text.add("  {steps(recipe, suggestion.target)}: {outcome(recipe)}\n")
+      text.add("  {steps(recipe, suggestion.target)}: {outcome(recipe.color, recipe.miss)}\n")
     }
+
+    if suggestion.as_painted is some(painted) { text.add("  {painted_line(painted)}\n") }
   }
 
   text

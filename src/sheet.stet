@@ -35,10 +35,17 @@ pub data Wash {
   shape: Shape,
 }
 
-// A part of the painting. Some mistakes in it only show as it's painted, so it keeps its line.
-pub data Passage { shape: Shape, line: Int }
+pub const recipes_per_target = 3
 
-// With no passage, its recipes are for bare paper.
+pub type RecipeNumber = Int where 1 <= it <= recipes_per_target
+
+// Which of a passage's recipes to lay on it, and how soft its washes are.
+pub data Glaze { recipe: RecipeNumber, softness: Size }
+
+// A part of the painting. Some mistakes in it only show as it's painted, so it keeps its line.
+pub data Passage { shape: Shape, line: Int, glaze: Glaze? = none }
+
+// With no passage, its recipes are for bare paper. A glaze is a target that also lays one of them.
 pub data Target { name: Text, color: Color, passage: Passage? = none }
 
 pub type Step = wash(Wash) | target(Target)

@@ -44,7 +44,7 @@ fn card(recipe: Recipe, suggestion: Suggestion, x: Int, y: Int) -> Html {
     patch(x + 104, y + 66, 72, 40, recipe.target),
     target_label(ground, x + 182, y + 102),
     label(x, y + 134, report.steps(recipe, suggestion.target)),
-    label(x, y + 151, report.outcome(recipe)),
+    label(x, y + 151, report.outcome(recipe.color, recipe.miss)),
   ]
   "<g>{parts}</g>\n"
 }
@@ -69,7 +69,7 @@ fn column_width_for(suggestions: [Suggestion]) -> Int {
     longest = max(longest, heading(suggestion).size + 3)
     for recipe in suggestion.recipes {
       steps = report.steps(recipe, suggestion.target)
-      longest = max(longest, max(steps.size, report.outcome(recipe).size))
+      longest = max(longest, max(steps.size, report.outcome(recipe.color, recipe.miss).size))
     }
   }
 
