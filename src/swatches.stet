@@ -1,7 +1,7 @@
 // Draws the recipes as an SVG, with a row for each target.
 import colors { Color }
 import markup
-import ./recipes { Recipe, Suggestion, color_on }
+import ./recipes { AsPainted, Recipe, Suggestion, color_on }
 import ./report { heading, hex }
 
 const margin = 24
@@ -22,11 +22,13 @@ fn target_label(ground: Color, x: Int, y: Int) -> Html {
   "<text x='{x}' y='{y}' fill='{ink}' font-size='11'>target</text>"
 }
 
+fn lone_patch(x: Int, y: Int, color: Color) -> Html { patch(x + 48, y + 10, 184, 56, color) }
+
 // Two washes overlap, as she would test them.
 fn washes(recipe: Recipe, ground: Color, x: Int, y: Int) -> List<Html> {
   match recipe.coats {
     [] => []
-    [_] => [patch(x + 48, y + 10, 184, 56, recipe.color)]
+    [_] => [lone_patch(x, y, recipe.color)]
     [first, second] => [
       patch(x + 12, y + 10, 184, 56, color_on(ground, [first])),
       patch(x + 84, y + 20, 184, 56, color_on(ground, [second])),
@@ -36,16 +38,26 @@ fn washes(recipe: Recipe, ground: Color, x: Int, y: Int) -> List<Html> {
   }
 }
 
-// The washes are on a scrap of the ground. The target lies against the color that they make with no
-// gap, where the eye is best at seeing a difference.
+// The patches are on a scrap of the ground. The target lies against the color that they make with
+// no gap, where the eye is best at seeing a difference.
+fn scrap(patches: [Html], suggestion: Suggestion, x: Int, y: Int) -> List<Html> {
+  [patch(x, y, 280, 116, suggestion.ground)] + patches + [
+    patch(x + 104, y + 66, 72, 40, suggestion.target.color),
+    target_label(suggestion.ground, x + 182, y + 102),
+  ]
+}
+
 fn card(recipe: Recipe, suggestion: Suggestion, x: Int, y: Int) -> Html {
-  ground = suggestion.ground
-  parts = [patch(x, y, 280, 116, ground)] + washes(recipe, ground, x, y) + [
-    patch(x + 104, y + 66, 72, 40, recipe.target),
-    target_label(ground, x + 182, y + 102),
+  parts = scrap(washes(recipe, suggestion.ground, x, y), suggestion, x, y) + [
     label(x, y + 134, report.steps(recipe, suggestion.target)),
     label(x, y + 151, report.outcome(recipe.color, recipe.miss)),
   ]
+  "<g>{parts}</g>\n"
+}
+
+fn painted_card(painted: AsPainted, suggestion: Suggestion, x: Int, y: Int) -> Html {
+  parts = scrap([lone_patch(x, y, painted.color)], suggestion, x, y)
+    + [label(x, y + 134, report.painted_line(painted))]
   "<g>{parts}</g>\n"
 }
 
@@ -57,6 +69,11 @@ fn row(suggestion: Suggestion, y: Int, column_width: Int) -> List<Html> {
   if suggestion.recipes.is_empty() { parts.push(label(margin, y + 44, report.no_recipe)) }
   for at, recipe in suggestion.recipes {
     parts.push(card(recipe, suggestion, margin + at * column_width, y + 28))
+  }
+
+  if suggestion.as_painted is some(painted) {
+    x = margin + suggestion.recipes.size * column_width
+    parts.push(painted_card(painted, suggestion, x, y + 28))
   }
 
   parts
@@ -71,6 +88,10 @@ fn column_width_for(suggestions: [Suggestion]) -> Int {
       steps = report.steps(recipe, suggestion.target)
       longest = max(longest, max(steps.size, report.outcome(recipe.color, recipe.miss).size))
     }
+
+    if suggestion.as_painted is some(painted) {
+      longest = max(longest, report.painted_line(painted).size)
+    }
   }
 
   longest * character_width + margin
@@ -81,7 +102,8 @@ pub fn svg(suggestions: [Suggestion]) -> Text {
   var parts = List<Html>(), columns = 1
   for at, suggestion in suggestions {
     parts.append(row(suggestion, margin + at * row_height, column_width))
-    columns = max(columns, suggestion.recipes.size)
+    cards = suggestion.recipes.size + if suggestion.as_painted is none { 0 } else { 1 }
+    columns = max(columns, cards)
   }
 
   if suggestions.is_empty() {

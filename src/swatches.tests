@@ -93,3 +93,23 @@ test "a passage's recipes are drawn on its ground, in the words that are printed
 
   expect cards[3].contains(">leave as it is<") and not picture.contains("bare paper")
 }
+
+test "a glaze's row ends with the color as painted against the target, and its line" {
+  (color, recipe, count) = each(("#eea86c", 2, 3), ("white", 1, 1))
+  suggestions =
+    suggestions_for("wash weld 20 circle 0,0 99\nglaze a {color} recipe {recipe} circle 0,0 2")
+  (glaze, picture) = (suggestions[0], svg(suggestions))
+  painted = glaze.as_painted else panic("a glaze says how it was painted")
+  cards = picture.split_text("<g>").list()[1..].map(text => Text(text))
+  expect cards.size == count + 1
+  expect patches_on(cards[count])
+    == ["116 {hex(glaze.ground)}", "56 {hex(painted.color)}", "40 {hex(glaze.target.color)}"]
+
+  line = Text(report.report(suggestions).lines()[count + 1].trim())
+  expect line.starts_with("recipe {recipe} as painted: ") and cards[count].contains(">{line}<")
+
+  // The line is clear of the last recipe, and inside the picture.
+  (before, x) = (number_after(cards[count - 1], "x='"), number_after(cards[count], "x='"))
+  expect x - before >= column_width_for(suggestions)
+  expect x + line.size * character_width <= number_after(picture, "width=\"")
+}
