@@ -1,4 +1,6 @@
+import colors { Color }
 import ./helpers { preview_of }
+import ./pigment
 import ./report
 
 const palette = """
@@ -64,4 +66,86 @@ test "a glaze that lays nothing doesn't change how the washes below it wander" {
   below = "wash lapis 30 circle 14,8 7"
   expect previewed("glaze a white circle 9,9 9\n{below}").painting.pixels
     == previewed(below).painting.pixels
+}
+
+// Its pixels are easy to list, and it always has some that are on the paper and not reserved.
+data Patch { left: u8, top: u8, width: u8, height: u8 }
+
+fn Patch.corners(self) -> (Int, Int, Int, Int) {
+  (left, top) = (Int(@left) % 20, Int(@top) % 14)
+  (left, top, left + 3 + Int(@width) % 24, top + 1 + Int(@height) % 16)
+}
+
+fn Patch.text(self) -> Text {
+  (left, top, right, bottom) = @corners()
+  "rectangle {left},{top} {right},{bottom}"
+}
+
+const bare_stripe = "reserve rectangle 10,0 12,16"
+
+// The patch's average, in the painting that these entries would save.
+fn Patch.average_in(self, entries: Str) -> Color {
+  pixels = previewed("{entries}\n{bare_stripe}").painting.pixels
+  (left, top, right, bottom) = @corners()
+  var samples = List<Color>()
+  for y in top..min(bottom, 16) {
+    for x in left..min(right, 24) {
+      if x != 10 and x != 11 { samples.push(pixels[24 * y + x]) }
+    }
+  }
+
+  pigment.average(samples)
+}
+
+type Entry =
+  | wash(Bool, sheet.Percent, Patch)
+  | target([u8; 3], Patch?)
+  | glaze([u8; 3], sheet.RecipeNumber, u8, Patch)
+
+// She does each step by hand: she saves the painting so far, measures the patch, asks for recipes
+// on a paper of that color, and copies out the one that she chose.
+test "any sheet comes out as it would with its glazes worked out by hand" (entries: [Entry; 4]) {
+  set_time_limit(120s)
+  paints = reading.read_sheet(palette).paints
+  var text = "", by_hand = "", expected = List<(Color, List<recipes.Recipe>, AsPainted?)>()
+  for entry in entries {
+    (levels, patch) = match entry {
+      :wash(is_blue, strength, area) => {
+        wash = "wash {if is_blue { "lapis" } else { "weld" }} {strength} {area.text()}\n"
+        text.add(wash)
+        by_hand.add(wash)
+        continue
+      }
+      :target(levels, area) => (levels, area)
+      :glaze(levels, _, _, area) => (levels, some(area))
+    }
+
+    color = colors.rgb(levels[0], levels[1], levels[2])
+    ground = patch.map(area => area.average_in(by_hand)) else colors.rgb(0xfb, 0xf7, 0xec)
+    listed = recipes.suggest(ground, paints, [Target { name: "a", color }])[0].recipes
+    :glaze(_, drawn, softness, area) = entry else {
+      over = patch.map(area => "over {area.text()}") else ""
+      text.add("target a {report.hex(color)} {over}\n")
+      expected.push((ground, listed, none))
+      continue
+    }
+
+    recipe = min(drawn, listed.size)
+    rest = "{if softness == 0 { "" } else { "soft {softness}" }} {area.text()}\n"
+    text.add("glaze a {report.hex(color)} recipe {recipe} {rest}")
+    for coat in listed[recipe - 1].coats {
+      by_hand.add("wash {coat.paint.name} {coat.strength} {rest}")
+    }
+
+    real = area.average_in(by_hand)
+    miss = difference.tenths_apart(real, color)
+    expected.push((ground, listed, AsPainted { recipe, color: real, miss }))
+  }
+
+  found = previewed(text + bare_stripe)
+  expect found.suggestions.map(one => (one.ground, one.recipes, one.as_painted)) == expected
+  expect found.painting.ppm() == previewed(by_hand + bare_stripe).painting.ppm()
+  for row in found.painting.pixels.chunks(24) {
+    expect row[10] == found.painting.paper.color and row[11] == found.painting.paper.color
+  }
 }
