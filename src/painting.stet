@@ -28,6 +28,12 @@ pub type Canvas {
     if spot.is_reserved { @lights[pixel] is none }
   }
 
+  claim every order, deposit in @deposits {
+    deposit.cells == pouring.pour(deposit.wash, @surface, pattern: order)
+      and deposit.settled == settling.settle(deposit.cells)
+      and keeps_every_grain(deposit)
+  }
+
 // Each wetted pixel has one heap of grains, and the heaps add up to what was poured.
 pub spec fn keeps_every_grain(deposit: Deposit) -> Bool {
   pouring.is_in_order(deposit.cells)
@@ -96,6 +102,11 @@ pub fn Canvas.new(sheet: Sheet) -> Canvas {
 }
 
 pub fn Canvas.lay(edit self, wash: Wash) {
+  claim identical(@surface, old @surface)
+  claim @deposits.size == (old @deposits).size + 1
+  claim identical(@deposits[..@deposits.size - 1], old @deposits)
+  claim identical(@deposits[@deposits.size - 1].wash, wash)
+
   cells = pouring.pour(wash, @surface, pattern: @wash_count)
   settled = settling.settle(cells)
   deposit = Deposit { wash, cells, settled }
@@ -106,6 +117,8 @@ pub fn Canvas.lay(edit self, wash: Wash) {
 
 // A pixel's color, if the painting were saved now.
 pub fn Canvas.color_at(self, pixel: Int) -> Color {
+  claim result == color_under(@deposits, @surface.paper, pixel)
+
   @lights[pixel].map(pigment.color_of) else @surface.paper.color
 }
 

@@ -33,8 +33,10 @@ pub fn color_of(reflectance: Reflectance) -> Color {
 }
 
 // The color that these blend into from a distance, where it's their light that adds up.
-pub fn average(samples: [Color]) -> Color {
-  require not samples.is_empty()
+pub fn average(samples: [Color]) -> Color? {
+  claim if samples.is_empty() { result is none }
+
+  if samples.is_empty() { return none }
 
   lights = List.filled_by(256, level => light_at(F64(level)))
   var total: Reflectance = [0, 0, 0]

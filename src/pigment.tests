@@ -59,6 +59,7 @@ test "blue glazed over yellow makes green" {
   expect mixed.green() > 2 * Int(mixed.red()) and mixed.green() > 2 * Int(mixed.blue())
 }
 
+expect average([]) is none
 expect average([gray(0), gray(255)]) == gray(0xbc)
 expect average([colors.rgb(255, 0, 0), colors.rgb(0, 0, 255)]) == colors.rgb(0xbc, 0, 0xbc)
 
@@ -77,8 +78,8 @@ test "an average is the level that's nearest to the mean of the light" (
   rest: List<[u8; 3]>,
 ) {
   samples = rest + [first]
-  found = channels_of(average(samples.map(sample => colors.rgb(sample[0], sample[1], sample[2]))))
-  for channel, level in found {
+  found = average(samples.map(sample => colors.rgb(sample[0], sample[1], sample[2])))
+  for channel, level in channels_of(found else panic("there are samples")) {
     mean = samples.sum(sample => linear(F64(sample[channel]))) / F64(samples.size)
     expect linear(F64(level) - 0.500001) <= mean <= linear(F64(level) + 0.500001)
   }

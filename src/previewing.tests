@@ -1,4 +1,5 @@
 import colors { Color }
+import ./difference
 import ./helpers { preview_of }
 import ./pigment
 import ./report
@@ -94,7 +95,7 @@ fn Patch.average_in(self, entries: Str) -> Color {
     }
   }
 
-  pigment.average(samples)
+  pigment.average(samples) else panic("a patch has pixels")
 }
 
 type Entry =
@@ -107,7 +108,7 @@ type Entry =
 test "any sheet comes out as it would with its glazes worked out by hand" (entries: [Entry; 4]) {
   set_time_limit(120s)
   paints = reading.read_sheet(palette).paints
-  var text = "", by_hand = "", expected = List<(Color, List<recipes.Recipe>, AsPainted?)>()
+  var text = "", by_hand = "", expected = List<(Color, List<recipes.Recipe>, (Int, Color, Int)?)>()
   for entry in entries {
     (levels, patch) = match entry {
       :wash(is_blue, strength, area) => {
@@ -139,11 +140,15 @@ test "any sheet comes out as it would with its glazes worked out by hand" (entri
 
     real = area.average_in(by_hand)
     miss = difference.tenths_apart(real, color)
-    expected.push((ground, listed, AsPainted { recipe, color: real, miss }))
+    expected.push((ground, listed, (recipe, real, miss)))
   }
 
   found = previewed(text + bare_stripe)
-  expect found.suggestions.map(one => (one.ground, one.recipes, one.as_painted)) == expected
+  expect expected == found.suggestions.map(one => {
+    painted = one.as_painted.map(last => (Int(last.recipe), last.color, Int(last.miss)))
+    (one.ground, one.recipes, painted)
+  })
+
   expect found.painting.ppm() == previewed(by_hand + bare_stripe).painting.ppm()
   for row in found.painting.pixels.chunks(24) {
     expect row[10] == found.painting.paper.color and row[11] == found.painting.paper.color

@@ -24,16 +24,43 @@ pub type Recipe {
   claim @miss == difference.tenths_apart(@color, @target)
 
 // A passage's real average once a glaze has dried, and how far that is from the target.
-pub data AsPainted { recipe: RecipeNumber, color: Color, miss: Size }
+pub type AsPainted {
+  pub readonly recipe: RecipeNumber,
+  pub readonly target: Color,
+  pub readonly color: Color,
+  pub readonly miss: Size,  // In tenths of a point.
+}
+  claim @miss == difference.tenths_apart(@color, @target)
+
+pub fn AsPainted.new(recipe: RecipeNumber, color: Color, target: Color) -> AsPainted {
+  AsPainted { recipe, target, color, miss: difference.tenths_apart(color, target) }
+}
 
 // The closest recipe comes first, and each is for a different pair of paints. One wash counts as
 // its paint paired with itself. The bare ground is only ever listed alone.
-pub data Suggestion {
-  target: Target,
-  ground: Color,
-  recipes: List<Recipe>,
-  as_painted: AsPainted? = none,
+pub type Suggestion {
+  pub readonly target: Target,
+  pub readonly ground: Color,
+  pub readonly recipes: List<Recipe>,
+  pub readonly owned: ProofOnly<List<Paint>>,  // The paints that were tried.
+  pub as_painted: AsPainted? = none,
 }
+  // The recipes are made from those paints, have the color that their washes make on the ground,
+  // and were measured against the target.
+  claim every recipe in @recipes { recipe.answers(@target.color, @ground, @owned) }
+  claim are_enough(@recipes, @owned.size)
+
+  // The first recipe is the closest that there is, and each later one is the closest that has a
+  // different pair of paints.
+  claim plain_look_of(@target.color) is some(wanted)
+    and are_closest(@recipes, @ground, @owned, wanted)
+  claim if has_no_repeats(@owned) { use_different_pairs(@recipes) }
+
+  // She never lays a wash for nothing. She couldn't have come closer with one, or as close with
+  // none.
+  claim if @recipes.first() is some(best) {
+    plain_look_of(@target.color) is some(wanted) and best.is_worth_laying(@ground, @owned, wanted)
+  }
 
 fn layer_of(paint: Paint, strength: Strength) -> pigment.Layer {
   paint.pigment().layer(F64(strength) / 100)
@@ -272,23 +299,13 @@ fn recipes_for(
 }
 
 pub fn suggest(ground: Color, paints: [Paint], targets: [Target]) -> List<Suggestion> {
-  // Each target gets recipes that are made from these paints, have the color that their
-  // washes make on the ground, and were measured against that target.
+  // Each target gets recipes over this ground, from all of the paints that she owns and no others.
   claim result.size == targets.size
-  claim every at, suggestion in result { answers(suggestion, targets[at], ground, paints) }
-
-  spec hers = paints.filter(paint => paint.is_owned)
-  claim every suggestion in result { are_enough(suggestion.recipes, hers.size) }
-
-  // The first recipe is the closest that there is, and each later one is the closest that has a
-  // different pair of paints.
-  spec looks = targets.map(target => Oklab(target.color))
-  claim every at, suggestion in result { are_closest(suggestion.recipes, ground, hers, looks[at]) }
-
-  // She never lays a wash for nothing. She couldn't have come closer with one, or as close with
-  // none.
   claim every at, suggestion in result {
-    if suggestion.recipes.first() is some(best) { best.is_worth_laying(ground, hers, looks[at]) }
+    identical(suggestion.target, targets[at])
+      and suggestion.ground == ground
+      and suggestion.owned == paints.filter(paint => paint.is_owned)
+      and suggestion.as_painted is none
   }
 
   claim if has_no_repeats(paints) {
@@ -298,20 +315,22 @@ pub fn suggest(ground: Color, paints: [Paint], targets: [Target]) -> List<Sugges
   owned = paints.filter(paint => paint.is_owned)
   wanted = targets.map(target => Oklab(target.color))
   found = search(ground, owned, wanted)
+  prove if has_no_repeats(paints) { has_no_repeats(owned) }
   var suggestions = List<Suggestion>()
   for at, target in targets {
     invariant suggestions.size == at
     invariant every done, suggestion in suggestions {
-      answers(suggestion, targets[done], ground, paints)
-        and are_the_best(suggestion.recipes, ground, owned, wanted[done])
+      identical(suggestion.target, targets[done])
+        and suggestion.ground == ground
+        and suggestion.owned == owned
+        and suggestion.as_painted is none
     }
 
     recipes = recipes_for(target.color, wanted[at], ground, owned, found[at])
-    suggestions.push(Suggestion { target, ground, recipes })
+    prove has_look(target.color, wanted[at])
+    suggestions.push(Suggestion { target, ground, recipes, owned: proof_only(owned) })
   }
 
-  prove if has_no_repeats(paints) { has_no_repeats(owned) }
-  prove identical(hers, owned) and identical(looks, wanted)
   suggestions
 }
 
@@ -353,12 +372,6 @@ spec fn Recipe.answers(self, target: Color, ground: Color, paints: [Paint]) -> B
   @target == target
     and is_made_by(@color, ground, @coats)
     and every coat in @coats { paints.has(coat.paint) }
-}
-
-spec fn answers(suggestion: Suggestion, target: Target, ground: Color, paints: [Paint]) -> Bool {
-  identical(suggestion.target, target)
-    and suggestion.ground == ground
-    and every recipe in suggestion.recipes { recipe.answers(target.color, ground, paints) }
 }
 
 // There's a recipe for each pair of the paints, up to three. So one paint is enough for one.

@@ -51,19 +51,36 @@ spec fn line_for(recipe: Recipe, target: Target) -> [u8] {
   "  {steps(recipe, target)}: ".bytes + outcome_for(recipe.color, recipe.miss)
 }
 
+spec fn lines_for(suggestion: Suggestion) -> [u8] {
+  if suggestion.recipes.is_empty() { return "  {no_recipe}\n".bytes }
+  suggestion.recipes.flat_map(recipe => line_for(recipe, suggestion.target))
+}
+
 spec fn last_line_for(suggestion: Suggestion) -> [u8] {
   painted = suggestion.as_painted else return []
   "  recipe {painted.recipe} as painted: ".bytes + outcome_for(painted.color, painted.miss)
 }
 
 spec fn section_for(suggestion: Suggestion) -> [u8] {
-  listed = if suggestion.recipes.is_empty() {
-    "  {no_recipe}\n".bytes
-  } else {
-    suggestion.recipes.flat_map(recipe => line_for(recipe, suggestion.target))
+  "{heading(suggestion)}\n".bytes + lines_for(suggestion) + last_line_for(suggestion)
+}
+
+fn section(suggestion: Suggestion) -> Text {
+  claim result.bytes == section_for(suggestion)
+
+  var text = "{heading(suggestion)}\n"
+  if suggestion.recipes.is_empty() { text.add("  {no_recipe}\n") }
+  spec start = text.bytes
+  for at, recipe in suggestion.recipes {
+    invariant text.bytes
+      == start + suggestion.recipes[..at].flat_map(done => line_for(done, suggestion.target))
+
+    text.add("  {steps(recipe, suggestion.target)}: {outcome(recipe.color, recipe.miss)}\n")
   }
 
-  "{heading(suggestion)}\n".bytes + listed + last_line_for(suggestion)
+  prove text.bytes == "{heading(suggestion)}\n".bytes + lines_for(suggestion)
+  if suggestion.as_painted is some(painted) { text.add("  {painted_line(painted)}\n") }
+  text
 }
 
 pub fn report(suggestions: [Suggestion]) -> Text {
@@ -71,15 +88,6 @@ pub fn report(suggestions: [Suggestion]) -> Text {
   claim result.bytes == suggestions.flat_map(suggestion => section_for(suggestion))
 
   var text = ""
-  for suggestion in suggestions {
-    text.add("{heading(suggestion)}\n")
-    if suggestion.recipes.is_empty() { text.add("  {no_recipe}\n") }
-    for recipe in suggestion.recipes {
-      text.add("  {steps(recipe, suggestion.target)}: {outcome(recipe.color, recipe.miss)}\n")
-    }
-
-    if suggestion.as_painted is some(painted) { text.add("  {painted_line(painted)}\n") }
-  }
-
+  for suggestion in suggestions { text.add(section(suggestion)) }
   text
 }

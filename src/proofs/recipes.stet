@@ -134,7 +134,7 @@ spec fn are_closest_of(few: [Choice], all: [Choice], wanted: Oklab) -> Bool {
   }
 }
 
-// What `suggest` claims of recipes, said of the choices that they're made from.
+// What `Suggestion` claims of recipes, said of the choices that they're made from.
 spec fn are_winners(choices: [Choice], ground: Color, owned: [Paint], wanted: Oklab) -> Bool {
   choices.size == min(owned.size * (owned.size + 1) / 2, 3)
     and are_different_pairs(choices)
@@ -212,7 +212,7 @@ spec fn follow(recipes: [Recipe], choices: [Choice], owned: [Paint]) -> Bool {
 
 spec fn has_look(color: Color, look: Oklab) -> Bool { plain_look_of(color) == some(look) }
 
-// What `suggest` claims of one target's recipes, besides how they're made.
+// What `Suggestion` claims of its recipes, besides how they're made.
 spec fn are_the_best(recipes: [Recipe], ground: Color, owned: [Paint], wanted: Oklab) -> Bool {
   are_enough(recipes, owned.size)
     and are_closest(recipes, ground, owned, wanted)
