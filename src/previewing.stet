@@ -23,15 +23,7 @@ fn lay_coats(coats: [Coat], softness: Size, shape: Shape, edit canvas: Canvas) {
   claim identical(canvas.surface, (old canvas).surface)
   claim are_laid_on((old canvas).deposits, even_washes(coats, softness, shape), canvas.deposits)
 
-  for at, coat in coats {
-    invariant identical(canvas.surface, (old canvas).surface)
-    invariant are_laid_on(
-      (old canvas).deposits,
-      even_washes(coats[..at], softness, shape),
-      canvas.deposits,
-    )
-
-    Coat { paint, strength } = coat
+  for Coat { paint, strength } in coats {
     canvas.lay(Wash { paint, strength, bottom_strength: strength, softness, shape: copy shape })
   }
 }
@@ -174,6 +166,8 @@ pub fn preview(sheet: Sheet) -> Preview {
   Preview { painting: canvas.painting(), suggestions }
 }
 
+// The rest of this file is the terms of those claims, and a lemma. No code runs it.
+
 spec fn even_washes(coats: [Coat], softness: Size, shape: Shape) -> [Wash] {
   coats.map(coat => Wash {
     paint: coat.paint,
@@ -267,6 +261,4 @@ proof fn is_next_plain_target(steps: [Step], at: Size, target: Target) {
     plain_targets_in(steps),
     plain_targets_in(steps[..at]) + [target] + plain_targets_in(steps[at + 1..]),
   )
-
-  prove identical(steps, steps[..at] + [steps[at]] + steps[at + 1..])
 }

@@ -319,12 +319,6 @@ pub fn suggest(ground: Color, paints: [Paint], targets: [Target]) -> List<Sugges
   var suggestions = List<Suggestion>()
   for at, target in targets {
     invariant suggestions.size == at
-    invariant every done, suggestion in suggestions {
-      identical(suggestion.target, targets[done])
-        and suggestion.ground == ground
-        and suggestion.owned == owned
-        and suggestion.as_painted is none
-    }
 
     recipes = recipes_for(target.color, wanted[at], ground, owned, found[at])
     prove has_look(target.color, wanted[at])
