@@ -7,10 +7,10 @@ import ./reading
 import ./report
 import ./swatches
 
-// Previews a sheet's washes, and saves them in a folder as painting.ppm. Prints the closest
-// recipes of up to two washes for its target colors, and saves them there as swatches.svg.
+// Previews a sheet's washes and glazes, and saves them in a folder as painting.ppm. Prints the
+// closest recipes of up to two washes for its target colors, and saves them there as swatches.svg.
 data Options {
-  sheet: cli.File,   // the text file that lists the paper, paints, washes and targets
+  sheet: cli.File,   // the text file that lists the paper, paints, washes, targets and glazes
   folder: cli.File,  // where to save the pictures; it's made if it's missing
 }
 
