@@ -1,5 +1,4 @@
 // The Kubelka-Munk model of a layer of paint, worked out separately for red, green and blue light.
-import arrays
 import colors { Color }
 
 // The fraction of red, green and blue light that a surface sends back, each from 0 to 1.
@@ -44,7 +43,8 @@ pub fn average(samples: [Color]) -> Color? {
     for channel, level in channels_of(sample) { total[channel] += lights[level] }
   }
 
-  color_of(arrays.map(total, light => light / F64(samples.size)))
+  count = F64(samples.size)
+  color_of([total[0] / count, total[1] / count, total[2] / count])
 }
 
 // No paint can look lighter over black than it does over white.
