@@ -1,5 +1,8 @@
 # Notes
 
+## Open question
+- What should happen when the sheet is the folder's own `plan.txt`, or is linked to it? A plan from an earlier run is to be replaced, but rule 7 says that the sheet never is. For now, a sheet that's already its own plan is left alone, and the run succeeds. Any other, such as one with a glaze, is refused with exit code 2, and nothing is printed or saved.
+
 ## Rules that must always hold
 1. What I reserve as bare paper stays exactly the paper's color, and a reserved stroke is bare from end to end.
 2. Settling only moves pigment around inside a wash. Not one grain is lost or made.
@@ -11,6 +14,8 @@
 8. A glaze paints exactly what its recipe's washes would paint if I wrote them out in its place.
 9. "As painted" never claims to be closer than the painting really is, just after that glaze dries.
 10. No glaze touches a reserve, or uses a paint that I don't own.
+11. The plan is itself a sheet, and gives the same painting, byte for byte.
+12. Nothing that I wrote is missing from the plan.
 
 ## Other rules
 - She owns every paint that she lists, unless she marks it `unowned`.
@@ -41,3 +46,8 @@
 - A passage's heading names its ground, and it says `leave as it is`, even if nothing has been painted there yet.
 - A mistake in how a line is written, such as `recipe 4`, is reported before an empty passage or an unlisted recipe, wherever it is. Of those two kinds, the earliest is reported.
 - Both pictures are replaced on every run, even with no washes or no targets, so that an old one isn't taken for new.
+- A mistake leaves an earlier run's plan where it is, as it does the pictures.
+- A plan keeps the sheet's byte-order mark. Any CRs at the end of a line count as its ending, and become one LF.
+- A glaze's `// ` goes before its indent. But if the line begins with a form feed or a CR, it goes after the last of those, since a comment can't hold one.
+- A plan's washes spell the soft width as she did, like the shape, so `soft 08` stays `soft 08`.
+- A paint's line moves with its own comment, and a comment on the line above it stays behind. Of two recipes that tie exactly, a target in the plan may then list the other.
