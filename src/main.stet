@@ -2,6 +2,7 @@
 import cli
 import io
 import system
+import ./planning
 import ./previewing
 import ./reading
 import ./report
@@ -9,14 +10,15 @@ import ./swatches
 
 // Previews a sheet's washes and glazes, and saves them in a folder as painting.ppm. Prints the
 // closest recipes of up to two washes for its target colors, and saves them there as swatches.svg.
+// Saves plan.txt too, which is the sheet with each glaze written out as washes.
 data Options {
   sheet: cli.File,   // the text file that lists the paper, paints, washes, targets and glazes
-  folder: cli.File,  // where to save the pictures; it's made if it's missing
+  folder: cli.File,  // where to save the pictures and the plan; it's made if it's missing
 }
 
 Options is cli.Cli { sheet as "SHEET", folder as "FOLDER" }
 
-data WouldOverwriteSheet {}
+data WouldOverwriteSheet { what: Text }
 
 // All that the program does to files goes through `run`, whose claims say what that may be.
 claim never uses files except [run]
@@ -52,17 +54,26 @@ fn run(sheet_path: Path, folder: Path) {
     }
   }
 
-  sheet = reading.read_sheet(reading.text_of(io.read(sheet_path)))
+  contents = io.read(sheet_path)
+  text = reading.text_of(contents)
+  sheet = reading.read_sheet(text)
   preview = previewing.preview(sheet)
+  plan = planning.plan(text)
   painting_path: Path = "{folder}/painting.ppm"
   swatches_path: Path = "{folder}/swatches.svg"
+  plan_path: Path = "{folder}/plan.txt"
   io.make_folders(folder)
   if io.is_same_file(sheet_path, painting_path) or io.is_same_file(sheet_path, swatches_path) {
-    fail WouldOverwriteSheet {}
+    fail WouldOverwriteSheet { what: "a picture" }
   }
+
+  // She may run a plan where it was saved. If it's still its own plan, there's nothing to replace.
+  is_plan_file = io.is_same_file(sheet_path, plan_path)
+  if is_plan_file and plan != text { fail WouldOverwriteSheet { what: "the plan" } }
 
   io.save(painting_path, preview.painting.ppm())
   io.save(swatches_path, swatches.svg(preview.suggestions))
+  if not is_plan_file { io.save(plan_path, plan) }
   io.write_stdout(report.report(preview.suggestions))
 }
 
@@ -75,7 +86,7 @@ fn main() -> u8 {
   run(options.sheet.path(), options.folder.path()) catch e {
     return match e {
       reading.Mistake(mistake) => complain(1, "line {mistake.line}: {mistake.message}")
-      WouldOverwriteSheet(_) => complain(2, "a picture would overwrite the sheet")
+      WouldOverwriteSheet(clash) => complain(2, "{clash.what} would overwrite the sheet")
       io.Error(error) => complain(2, "{error}")
     }
   }

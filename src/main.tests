@@ -397,3 +397,51 @@ test "a glaze whose recipe isn't listed is a mistake" with scenarios {
     "line 4: there's no recipe 2: the only one is 'sienna 49'",
   )
 }
+
+test "a plan from an earlier run is replaced, even by a sheet with no glazes" with scenarios {
+  with_tool(() => {
+    write_file("out/plan.txt", "yesterday's")
+    expect run_command("study.txt out") == CommandResult {}
+    expect read_file("out/plan.txt") == "{study}\n"
+  })
+}
+
+test "after a mistake, no plan is saved, and the last one is kept" with scenarios {
+  with_tool(() => {
+    write_file(
+      "study.txt",
+      """
+        paper 120 80 #fbf7ec
+        paint lapis over-white #2440a8 over-black #0a1238 granulation 60
+        glaze sky #8899cc rectangle 10,10 110,70
+        glaze lost #8899cc circle 500,500 9
+        """,
+    )
+    expect run_command("study.txt out") == refusal(1, "line 4: {no_pixels}")
+    expect run_command("out/plan.txt again")
+      == refusal(2, "\"out/plan.txt\": no such file or folder")
+
+    write_file("out/plan.txt", "yesterday's")
+    expect run_command("study.txt out") == refusal(1, "line 4: {no_pixels}")
+    expect read_file("out/plan.txt") == "yesterday's"
+  })
+}
+
+test "a plan can be run in its own folder" with scenarios {
+  with_tool(() => {
+    write_file("out/plan.txt", "paper 1 1 #414243\n")
+    expect run_command("out/plan.txt out") == CommandResult {}
+    expect read_file("out/plan.txt") == "paper 1 1 #414243\n"
+    expect read_file("out/painting.ppm") == "P6\n1 1\n255\nABC"
+  })
+}
+
+test "a sheet isn't overwritten by a plan that differs from it" with scenarios {
+  with_tool(() => {
+    sheet = study + each("", "\r\n")
+    write_file("out/plan.txt", sheet)
+    expect run_command("out/plan.txt ./out") == refusal(2, "the plan would overwrite the sheet")
+    expect read_file("out/plan.txt") == sheet
+    expect read_file_bytes("out/painting.ppm") is none and read_file("out/swatches.svg") is none
+  })
+}

@@ -26,6 +26,19 @@ for picture in painting.ppm swatches.svg; do
   done
 done
 
+# Nor may a link from the plan's name. This sheet's plan would differ from it, by its line ending.
+for link in 'ln -s' ln; do
+  rm -rf linked
+  mkdir linked
+  printf 'paper 2 1 white\r\n' > linked/study.txt
+  (cd linked && $link study.txt plan.txt)
+  code=0
+  "$PROGRAM" linked/study.txt linked 2> err || code=$?
+  [ "$code" = 2 ]
+  grep -q 'the plan would overwrite the sheet' err
+  printf 'paper 2 1 white\r\n' | cmp - linked/study.txt
+done
+
 # The work is spread over the cores, and the same sheet still has to give the same pictures.
 cat > twice.txt <<END
 paper 400 300 ivory
