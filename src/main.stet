@@ -58,7 +58,7 @@ fn run(sheet_path: Path, folder: Path) {
   text = reading.text_of(contents)
   sheet = reading.read_sheet(text)
   preview = previewing.preview(sheet)
-  plan = planning.plan(text)
+  plan = planning.plan(text, preview.suggestions)
   painting_path: Path = "{folder}/painting.ppm"
   swatches_path: Path = "{folder}/swatches.svg"
   plan_path: Path = "{folder}/plan.txt"

@@ -1,4 +1,6 @@
-fn plan_of(text: Str) -> Text { plan(text) }
+import ./helpers { preview_of }
+
+fn plan_of(text: Str) -> Text { plan(text, preview_of(text).suggestions) }
 
 test "her lines are kept as she wrote them, and each ends with LF" {
   lines = ["\u{feff}// A study", "", "\tpaper  4 5\twhite // cold press ", " ", "target a  red"]
@@ -7,3 +9,28 @@ test "her lines are kept as she wrote them, and each ends with LF" {
 }
 
 expect plan_of("paper 4 5 white\n\n\n") == "paper 4 5 white\n\n\n"
+
+// On this paper, `ink 14` is the only recipe for #909090.
+const inked = "paper 8 8 white\npaint ink over-white #101010 over-black #101010\n"
+
+fn expect_plan(sheet: Str, expected: Str) {
+  expect plan_of(sheet) == expected
+  expect preview_of(expected).painting.ppm() == preview_of(sheet).painting.ppm()
+  expect plan_of(expected) == expected
+}
+
+test "a glaze's washes have her own words, with single spaces and no comment" {
+  glaze = " \tglaze  soft #909090\trecipe 1  soft 02   polygon +0,0  008,0\t-0,8// soft 9 "
+  expect_plan(inked + glaze, "{inked}// {glaze}\nwash ink 14 soft 02 polygon +0,0 008,0 -0,8\n")
+}
+
+test "a glaze that's already a comment stays one" {
+  sheet = "{inked}// glaze a #909090 circle 4,4 3\n"
+  expect_plan(sheet, sheet)
+}
+
+test "a page break before a glaze stays outside its comment, where it would be a mistake" {
+  breaks = each("\u{c}", "\r", " \r\t\u{c}")
+  glaze = "  glaze a #909090 circle 4,4 3 \u{c}"
+  expect_plan(inked + breaks + glaze, "{inked}{breaks}// {glaze}\nwash ink 14 circle 4,4 3\n")
+}

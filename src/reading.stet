@@ -94,7 +94,8 @@ fn read_target(edit line: Words, line_number: Int) -> Target {
 fn read_glaze(edit line: Words, line_number: Int) -> Target {
   (name, color) = (line.name(), line.color())
   recipe = line.option("recipe", 1, recipes_per_target) else 1
-  glaze = Glaze { recipe, softness: line.option("soft", 1, max_length) else 0 }
+  wording = line.rest()
+  glaze = Glaze { recipe, softness: line.option("soft", 1, max_length) else 0, wording }
   Target {
     name,
     color,

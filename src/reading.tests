@@ -132,7 +132,7 @@ test "every entry is kept as it was written, in any order and number" (lines: Li
         chosen = recipe.map(number => "recipe {number}") else ""
         soft = if softness == 0 { "" } else { "soft {softness}" }
         text.add("glaze same #010203 {chosen} {soft} circle 1,2 3")
-        glaze = Glaze { recipe: recipe else 1, softness }
+        glaze = Glaze { recipe: recipe else 1, softness, wording: "{soft} circle 1,2 3".trim() }
         passage = Passage { shape: shapes.ellipse(vec2(1, 2), vec2(3, 3)), line: at + 3, glaze }
         expected.steps.push(:target(Target { name: "same", color: colors.rgb(1, 2, 3), passage }))
       }

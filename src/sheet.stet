@@ -39,8 +39,9 @@ pub const recipes_per_target = 3
 
 pub type RecipeNumber = Int where 1 <= it <= recipes_per_target
 
-// Which of a passage's recipes to lay on it, and how soft its washes are.
-pub data Glaze { recipe: RecipeNumber, softness: Size }
+// Which of a passage's recipes to lay on it, and how soft its washes are. A plan ends each of
+// them with the wording, which is her own words for the softness and the shape.
+pub data Glaze { recipe: RecipeNumber, softness: Size, wording: Text }
 
 // A part of the painting. Some mistakes in it only show as it's painted, so it keeps its line.
 pub data Passage { shape: Shape, line: Int, glaze: Glaze? = none }

@@ -14,6 +14,9 @@ pub fn Words.new(line: Str) -> Words { Words { words: line.cut_text("//").0.word
 
 pub fn Words.is_done(self) -> Bool { @taken == @words.size }
 
+// The words that haven't been read yet, with single spaces between them.
+pub fn Words.rest(self) -> Text { @words[@taken..].join(" ") }
+
 // The problem with a word that was just read, but isn't what belongs there.
 pub fn unexpected(word: Str, wanted: Str) -> Problem {
   Problem { message: "expected {wanted}, but found '{word}'" }
