@@ -524,3 +524,52 @@ test "a plan has no wash for a passage that's left as it is" with scenarios {
     )
   })
 }
+
+test "a plan lists a paint above the first glaze that lays it" with scenarios {
+  set_time_limit(120s)
+  with_tool(
+    () => expect_plan(
+      """
+        paper 120 80 #fbf7ec
+        paint lapis over-white #2440a8 over-black #0a1238 granulation 60
+        glaze dusk #6b5b8a rectangle 10,10 110,70  // the sky
+        reserve circle 30,30 8
+        paint madder over-white #c42a52 over-black #1e050b granulation 10
+        glaze plum #5a3a70 soft 6 ellipse 70,40 25 15
+        target night #35305f over rectangle 10,10 110,70
+
+        """,
+      """
+        dusk #6b5b8a over #fbf7ec
+          lapis 40, then madder 27: #6e5993 misses by 1.8 (close)
+          lapis 66: #4764b3 misses by 7.9 (clearly different)
+          madder 80: #cb3c60 misses by 18.4 (clearly different)
+          recipe 1 as painted: #786198 misses by 3.5 (close)
+        plum #5a3a70 over #776098
+          lapis 12, then madder 20: #5a3873 misses by 0.9 (hard to tell apart)
+          madder 31: #6e366b misses by 4.0 (close)
+          lapis 25: #49448a misses by 5.4 (clearly different)
+          recipe 1 as painted: #5d3c77 misses by 1.4 (close)
+        """,
+      """
+        night #35305f over #735b91
+          madder 20, then lapis 33: #392968 misses by 2.7 (close)
+          lapis 47: #2d307a misses by 4.9 (clearly different)
+          madder 44: #672757 misses by 9.9 (clearly different)
+        """,
+      """
+        paper 120 80 #fbf7ec
+        paint lapis over-white #2440a8 over-black #0a1238 granulation 60
+        paint madder over-white #c42a52 over-black #1e050b granulation 10
+        // glaze dusk #6b5b8a rectangle 10,10 110,70  // the sky
+        wash lapis 40 rectangle 10,10 110,70
+        wash madder 27 rectangle 10,10 110,70
+        reserve circle 30,30 8
+        // glaze plum #5a3a70 soft 6 ellipse 70,40 25 15
+        wash lapis 12 soft 6 ellipse 70,40 25 15
+        wash madder 20 soft 6 ellipse 70,40 25 15
+        target night #35305f over rectangle 10,10 110,70
+        """,
+    )
+  )
+}

@@ -28,17 +28,30 @@ fn Laid.washes(self) -> Text {
   @coats.map(coat => "wash {coat.paint.name} {coat.strength} {@wording}\n").join("")
 }
 
-// The suggestions are the ones from painting this text.
-pub fn plan(text: Str, suggestions: [Suggestion]) -> Text {
-  glazes = Map.of(suggestions.filter_map(laid_by), laid => (laid.line, laid))
-  var written = ""
-  for index, line in lines_of(text) {
-    if glazes.get(index + 1) is some(laid) {
-      written.add("{commented(line)}\n{laid.washes()}")
-    } else {
-      written.add("{line}\n")
+// The sheet's line numbers, in the plan's order. A wash needs its paint listed above it, so a
+// paint's line moves up to just above the first glaze that lays it, if that's higher.
+fn order_of(line_count: Size, glazes: [Laid]) -> List<Int> {
+  var places = List.filled_by(line_count, index => index + 1)
+  for laid in glazes {
+    for coat in laid.coats {
+      places[coat.paint.line - 1] = min(places[coat.paint.line - 1], laid.line)
     }
   }
 
-  written
+  // A paint that has moved is listed below its glaze, and has to be sorted above it.
+  List
+    .filled_by(line_count, index => index + 1)
+    .sorted_by(number => (places[number - 1], places[number - 1] == number, number))
+}
+
+// The suggestions are the ones from painting this text.
+pub fn plan(text: Str, suggestions: [Suggestion]) -> Text {
+  lines = lines_of(text)
+  glazes = suggestions.filter_map(laid_by)
+  var pieces = lines.map(line => "{line}\n")
+  for laid in glazes {
+    pieces[laid.line - 1] = "{commented(lines[laid.line - 1])}\n{laid.washes()}"
+  }
+
+  order_of(lines.size, glazes).map(number => pieces[number - 1]).join("")
 }

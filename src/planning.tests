@@ -34,3 +34,41 @@ test "a page break before a glaze stays outside its comment, where it would be a
   glaze = "  glaze a #909090 circle 4,4 3 \u{c}"
   expect_plan(inked + breaks + glaze, "{inked}{breaks}// {glaze}\nwash ink 14 circle 4,4 3\n")
 }
+
+test "paints move up in the order that they're listed, to the first glaze that lays them" {
+  expect_plan(
+    """
+      paper 8 8 #fbf7ec
+      glaze glare white circle 4,4 9
+      // Dusk.
+      glaze dusk #6b5b8a circle 4,4 9
+      glaze plum #5a3a70 circle 4,4 9
+      // Reds.
+       paint  madder over-white #c42a52 over-black #1e050b // from roots
+      paint weld over-white #f7cf27 over-black #3a3008
+      paint lapis over-white #2440a8 over-black #0a1238
+      """,
+    """
+      paper 8 8 #fbf7ec
+      // glaze glare white circle 4,4 9
+      // Dusk.
+       paint  madder over-white #c42a52 over-black #1e050b // from roots
+      paint lapis over-white #2440a8 over-black #0a1238
+      // glaze dusk #6b5b8a circle 4,4 9
+      wash lapis 40 circle 4,4 9
+      wash madder 27 circle 4,4 9
+      // glaze plum #5a3a70 circle 4,4 9
+      wash madder 19 circle 4,4 9
+      wash lapis 7 circle 4,4 9
+      // Reds.
+      paint weld over-white #f7cf27 over-black #3a3008
+
+      """,
+  )
+}
+
+test "a paint that a glaze lays twice moves once" {
+  (paper, sienna) = ("paper 8 8 #fbf7ec\n", "paint sienna over-white #a8481c over-black #2a1006\n")
+  (glaze, wash) = ("glaze soot black circle 4,4 9\n", "wash sienna 100 circle 4,4 9\n")
+  expect_plan(paper + glaze + sienna, "{paper}{sienna}// {glaze}{wash}{wash}")
+}

@@ -52,7 +52,7 @@ fn read_paper(edit line: Words) -> Paper {
   Paper { width, height, color, tooth: line.option("tooth", 1, max_side) else default_tooth }
 }
 
-fn read_paint(edit line: Words, earlier: [Paint]) -> Paint {
+fn read_paint(edit line: Words, line_number: Int, earlier: [Paint]) -> Paint {
   name = line.name()
   if earlier.any(paint => paint.name == name) {
     fail Problem { message: "there's already a paint named '{name}'" }
@@ -69,7 +69,8 @@ fn read_paint(edit line: Words, earlier: [Paint]) -> Paint {
   }
 
   granulation = line.option("granulation", 0, 100) else 0
-  Paint { name, over_white, over_black, granulation, is_owned: not line.accept("unowned") }
+  is_owned = not line.accept("unowned")
+  Paint { name, over_white, over_black, granulation, is_owned, line: line_number }
 }
 
 fn read_wash(edit line: Words, paints: [Paint]) -> Wash {
@@ -116,7 +117,7 @@ fn read_entry(entry: Entry, edit line: Words, line_number: Int, edit so_far: She
 
   match entry {
     :paper => fail Problem { message: "a sheet has only one paper" }
-    :paint => sheet.paints.push(read_paint(edit line, sheet.paints))
+    :paint => sheet.paints.push(read_paint(edit line, line_number, sheet.paints))
     :wash => sheet.steps.push(:wash(read_wash(edit line, sheet.paints)))
     :reserve => sheet.reserves.push(read_shape(edit line, least_reserved_stroke_width))
     :target => sheet.steps.push(:target(read_target(edit line, line_number)))

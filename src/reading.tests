@@ -17,7 +17,12 @@ test "a sheet's entries are read in order" {
   sheet = read_sheet(start + "wash lapis 60 circle 5,-6 7\nwash lapis 0 rectangle 0,0 9,9")
   expect sheet.paper == Paper { width: 30, height: 20, color: colors.rgb(0xfd, 0xf8, 0xee) }
   expect sheet.paints == [
-    Paint { name: "lapis", over_white: colors.rgb(40, 70, 170), over_black: colors.rgb(8, 14, 50) },
+    Paint {
+      name: "lapis",
+      over_white: colors.rgb(40, 70, 170),
+      over_black: colors.rgb(8, 14, 50),
+      line: 2,
+    },
   ]
   expect washes_in(sheet).map(wash => wash.strength) == [60, 0]
   expect washes_in(sheet)[0].shape.depth(vec2(5, -6)) == 7
@@ -106,7 +111,13 @@ test "every entry is kept as it was written, in any order and number" (lines: Li
           "paint p{at} over-white #f0e0d0 over-black #102030 {if is_owned { "" } else { "unowned" }}"
         )
         (over_white, over_black) = (colors.rgb(0xf0, 0xe0, 0xd0), colors.rgb(0x10, 0x20, 0x30))
-        expected.paints.push(Paint { name: "p{at}", over_white, over_black, is_owned })
+        expected.paints.push(Paint {
+          name: "p{at}",
+          over_white,
+          over_black,
+          is_owned,
+          line: at + 3,
+        })
       }
       :wash(which, strength, bottom_strength, softness) => {
         paint = expected.paints[Int(which) % expected.paints.size]

@@ -25,6 +25,7 @@ pub data Paint {
   over_black: Color,
   granulation: Percent = 0,  // How strongly its grains sink into the paper's hollows.
   is_owned: Bool = true,
+  line: Int,  // Where it's listed. A plan may have to move it up.
 } where pigment.is_possible(over_white, over_black)
 
 pub data Wash {
