@@ -72,3 +72,104 @@ test "a paint that a glaze lays twice moves once" {
   (glaze, wash) = ("glaze soot black circle 4,4 9\n", "wash sienna 100 circle 4,4 9\n")
   expect_plan(paper + glaze + sienna, "{paper}{sienna}// {glaze}{wash}{wash}")
 }
+
+table Indent | text: Str {
+  flush      | ""
+  spaced     | " \t"
+  new_page   | "\u{c} "
+  returned   | "\r"
+}
+
+table Ending | comment: Str | line_break: Str {
+  bare       | ""           | "\n"
+  noted      | "// a note " | "\r\n"
+  converted  | " "          | "\r\r\n"
+}
+
+table Area | text: Str {
+  circle   | "circle  8,6 5"
+  ribbon   | "soft 03\tstroke 5 1,1 +8,9 15,2"
+  blob     | "soft 2 blob 2,2 14,3 8,11"
+  corner   | "rectangle -9,-9 7,7"
+}
+
+// The paints are named for keywords, to see that the plan isn't confused by them.
+const palette: List<Text> = [
+  "paint soft over-white #2440a8 over-black #0a1238 granulation 60",
+  "paint  glaze over-white #c42a52 over-black #1e050b",
+  "paint to over-white #f7cf27 over-black #3a3008",
+]
+
+type Entry = paint | wash(Area) | glaze([u8; 3], Area) | reserve | blank
+
+// Her lines, without their line breaks. Paints that she hasn't listed by the end come last.
+fn sheet_lines(entries: [(Indent, Entry, Ending)]) -> List<Text> {
+  var lines: List<Text> = ["paper 16 12 ivory"], listed = 0
+  for (indent, entry, ending) in entries {
+    words = match entry {
+      :paint if listed < palette.size => {
+        listed += 1
+        palette[listed - 1]
+      }
+      :wash(area) if listed > 0 => "wash soft 30 to 5 {area.text}"
+      :glaze([red, green, blue], area) => "glaze soft rgb({red},{green},{blue}) {area.text}"
+      :reserve => "reserve circle 8,6 2"
+      else => ""
+    }
+
+    // A CR that has nothing after it would be part of the line's ending.
+    lines.push("{indent.text}{words}{ending.comment}".trim_end_chars("\r"))
+  }
+
+  lines + palette[listed..]
+}
+
+// She follows the ticket by hand, from the top, cutting out each paint that has to move up.
+fn plan_by_hand(lines: [Text], suggestions: [Suggestion]) -> Text {
+  var below = copy lines, written = "", glaze_count = 0
+  while not below.is_empty() {
+    line = below.remove(0)
+    words = line.cut_text("//").0.words().list()
+    if words.first() != "glaze" {
+      written.add("{line}\n")
+      continue
+    }
+
+    coats = suggestions[glaze_count].recipes[0].coats
+    glaze_count += 1
+    for lower in copy below {
+      if lower.words().list() is ["paint", name, ..]
+          and coats.any(coat => coat.paint.name == name) {
+        written.add("{lower}\n")
+        below.retain(other => other != lower)
+      }
+    }
+
+    start = if line[0] is '\r' | '\u{c}' { 1 } else { 0 }
+    written.add("{line[..start]}// {line[start..]}\n")
+    for coat in coats {
+      written.add("wash {coat.paint.name} {coat.strength} {words[3..].join(" ")}\n")
+    }
+  }
+
+  written
+}
+
+test "any sheet's plan is the one that she'd write, and gives the same painting" (
+  entries: [(Indent, Entry, Ending); 6],
+) {
+  set_time_limit(120s)
+  lines = sheet_lines(entries)
+  var sheet = ""
+  for at, line in lines {
+    sheet.add(line + (entries.get(at - 1).map(entry => entry.2.line_break) else "\n"))
+  }
+
+  preview = preview_of(sheet)
+  written = plan(sheet, preview.suggestions)
+  expect written == plan_by_hand(lines, preview.suggestions)
+
+  again = preview_of(written)
+  expect again.painting.ppm() == preview.painting.ppm()
+  expect plan(written, again.suggestions) == written
+}
