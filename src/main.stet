@@ -54,8 +54,16 @@ fn run(sheet_path: Path, folder: Path) {
     }
   }
 
-  contents = io.read(sheet_path)
-  text = reading.text_of(contents)
+  // It has also saved that text's plan, unless the sheet is the plan's file and already holds it.
+  claim if succeeds {
+    any reading.read_sheet(written) returned parsed {
+      spec expected = planning.plan(written, previewing.preview(parsed).suggestions)
+      (any io.save(_, file, _) returned _ { file == expected.bytes })
+        or (written == expected and io.is_same_file returned true)
+    }
+  }
+
+  text = reading.text_of(io.read(sheet_path))
   sheet = reading.read_sheet(text)
   preview = previewing.preview(sheet)
   plan = planning.plan(text, preview.suggestions)

@@ -19,21 +19,58 @@ fn lines_of(text: Str) -> List<Str> {
 
 // A line may begin with a form feed or a CR, but a comment can't hold one, so it starts after them.
 fn commented(line: Str) -> Text {
+  claim any at in 0..=line.size {
+    result.bytes == line.bytes[..at] + "// ".bytes + line.bytes[at..]
+  }
+
   indent = line[..line.size - line.trim_start().size]
   start = indent.trim_end_chars(ascii_set(" \t")).size
   "{line[..start]}// {line[start..]}"
 }
 
-fn Laid.washes(self) -> Text {
-  @coats.map(coat => "wash {coat.paint.name} {coat.strength} {@wording}\n").join("")
+fn Laid.written_for(self, line: Str) -> Text {
+  claim result.bytes.starts_with(commented(line).bytes + "\n")
+
+  washes = @coats.map(coat => "wash {coat.paint.name} {coat.strength} {@wording}\n").join("")
+  "{commented(line)}\n{washes}"
 }
 
 // The sheet's line numbers, in the plan's order. A wash needs its paint listed above it, so a
 // paint's line moves up to just above the first glaze that lays it, if that's higher.
 fn order_of(line_count: Size, glazes: [Laid]) -> List<Int> {
+  // No line is lost or repeated.
+  claim is_permutation(result, range_list(1, line_count + 1))
+
+  // Her lines keep their order, except that a paint may pass a glaze that lays it, and lines below.
+  claim every later in 0..result.size {
+    every earlier in 0..later {
+      result[earlier] < result[later] or any laid in glazes {
+        laid.line <= result[later] and laid.uses_line(result[earlier])
+      }
+    }
+  }
+
+  // Each paint is above every glaze that lays it, given that no line is both.
+  claim every laid in glazes {
+    if every other in glazes { not other.uses_line(laid.line) } {
+      every at, number in result {
+        if number == laid.line {
+          every below in at..result.size { not laid.uses_line(result[below]) }
+        }
+      }
+    }
+  }
+
   var places = List.filled_by(line_count, index => index + 1)
-  for laid in glazes {
-    for coat in laid.coats {
+  for done, laid in glazes {
+    invariant are_places(places, line_count, glazes)
+    invariant every above in glazes[..done] { are_placed(above.coats, above.line, places) }
+
+    for at, coat in laid.coats {
+      invariant are_places(places, line_count, glazes)
+      invariant every above in glazes[..done] { are_placed(above.coats, above.line, places) }
+      invariant are_placed(laid.coats[..at], laid.line, places)
+
       places[coat.paint.line - 1] = min(places[coat.paint.line - 1], laid.line)
     }
   }
@@ -44,14 +81,98 @@ fn order_of(line_count: Size, glazes: [Laid]) -> List<Int> {
     .sorted_by(number => (places[number - 1], places[number - 1] == number, number))
 }
 
-// The suggestions are the ones from painting this text.
-pub fn plan(text: Str, suggestions: [Suggestion]) -> Text {
-  lines = lines_of(text)
-  glazes = suggestions.filter_map(laid_by)
-  var pieces = lines.map(line => "{line}\n")
-  for laid in glazes {
-    pieces[laid.line - 1] = "{commented(lines[laid.line - 1])}\n{laid.washes()}"
+// What each of her lines becomes.
+fn pieces_for(lines: [Str], glazes: [Laid]) -> List<Text> {
+  claim result.size == lines.size
+  claim every index, line in lines {
+    if every laid in glazes { laid.line != index + 1 } {
+      result[index] == "{line}\n"
+    } else {
+      any laid in glazes {
+        laid.line == index + 1 and result[index] == laid.written_for(line)
+      }
+    }
   }
 
-  order_of(lines.size, glazes).map(number => pieces[number - 1]).join("")
+  claim every index, line in lines {
+    result[index].bytes.starts_with(line.bytes + "\n")
+      or result[index].bytes.starts_with(commented(line).bytes + "\n")
+  }
+
+  var pieces = lines.map(line => "{line}\n")
+  for laid in glazes {
+    pieces[laid.line - 1] = laid.written_for(lines[laid.line - 1])
+  }
+
+  pieces
+}
+
+// The suggestions are the ones from painting this text.
+pub fn plan(text: Str, suggestions: [Suggestion]) -> Text {
+  // Nothing that she wrote is missing: each of her lines is there, as it was or as a comment.
+  claim every line in lines_of(text) {
+    result.bytes.contains(line.bytes + "\n") or result.bytes.contains(commented(line).bytes + "\n")
+  }
+
+  // It's just what her lines become, in the plan's order.
+  claim result
+    == order_of(lines_of(text).size, suggestions.filter_map(laid_by))
+      .map(number => pieces_for(lines_of(text), suggestions.filter_map(laid_by))[number - 1])
+      .join("")
+
+  lines = lines_of(text)
+  glazes = suggestions.filter_map(laid_by)
+  pieces = pieces_for(lines, glazes)
+  order = order_of(lines.size, glazes)
+  ordered = order.map(number => pieces[number - 1])
+  written = ordered.join("")
+  prove every index, line in lines {
+    written.bytes.contains(line.bytes + "\n")
+      or written.bytes.contains(commented(line).bytes + "\n")
+  } by {
+    prove range_list(1, lines.size + 1)[index] == index + 1
+    prove order.has(index + 1)
+    spec at = order.find(index + 1) else 0
+    prove ordered[at] == pieces[index]
+    prove ordered[at].bytes.starts_with(line.bytes + "\n")
+      or ordered[at].bytes.starts_with(commented(line).bytes + "\n")
+    join_keeps_start(ordered.map(piece => piece.bytes), at, line.bytes + "\n")
+    join_keeps_start(ordered.map(piece => piece.bytes), at, commented(line).bytes + "\n")
+  }
+
+  written
+}
+
+// The rest of this file is the terms of those claims, and a lemma. No code runs it.
+
+proof fn join_keeps_start(parts: [[u8]], at: Int, start: [u8]) {
+  require 0 <= at < parts.size
+  claim if parts[at].starts_with(start) { parts.join("").contains(start) }
+
+  if at < parts.size - 1 {
+    join_keeps_start(parts[..parts.size - 1], at, start)
+  } else {
+    prove if parts[at].starts_with(start) {
+      appears_at(parts.join(""), start, parts[..at].join("").size)
+    }
+  }
+}
+
+spec fn Laid.uses_line(self, number: Int) -> Bool {
+  any coat in @coats { coat.paint.line == number }
+}
+
+// Whether each line's place is its own, or that of a higher glaze that lays its paint.
+spec fn are_places(places: [Int], line_count: Int, glazes: [Laid]) -> Bool {
+  places.size == line_count and every index, place in places {
+    place == index + 1
+      or (place < index + 1
+        and any laid in glazes { laid.line == place and laid.uses_line(index + 1) })
+  }
+}
+
+spec fn are_placed(coats: [Coat], line: Int, places: [Int]) -> Bool {
+  every coat in coats {
+    1 <= coat.paint.line <= places.size and places[coat.paint.line - 1] <= line
+  }
 }
