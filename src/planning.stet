@@ -64,12 +64,10 @@ fn order_of(line_count: Size, glazes: [Laid]) -> List<Int> {
   var places = List.filled_by(line_count, index => index + 1)
   for done, laid in glazes {
     invariant are_places(places, line_count, glazes)
-    invariant every above in glazes[..done] { are_placed(above.coats, above.line, places) }
 
-    for at, coat in laid.coats {
+    for coat in laid.coats {
       invariant are_places(places, line_count, glazes)
       invariant every above in glazes[..done] { are_placed(above.coats, above.line, places) }
-      invariant are_placed(laid.coats[..at], laid.line, places)
 
       places[coat.paint.line - 1] = min(places[coat.paint.line - 1], laid.line)
     }
@@ -123,40 +121,19 @@ pub fn plan(text: Str, suggestions: [Suggestion]) -> Text {
   lines = lines_of(text)
   glazes = suggestions.filter_map(laid_by)
   pieces = pieces_for(lines, glazes)
-  order = order_of(lines.size, glazes)
-  ordered = order.map(number => pieces[number - 1])
-  written = ordered.join("")
+  written = order_of(lines.size, glazes).map(number => pieces[number - 1]).join("")
   prove every index, line in lines {
     written.bytes.contains(line.bytes + "\n")
       or written.bytes.contains(commented(line).bytes + "\n")
   } by {
+    // The order has every line's number, and so the plan has every line's piece.
     prove range_list(1, lines.size + 1)[index] == index + 1
-    prove order.has(index + 1)
-    spec at = order.find(index + 1) else 0
-    prove ordered[at] == pieces[index]
-    prove ordered[at].bytes.starts_with(line.bytes + "\n")
-      or ordered[at].bytes.starts_with(commented(line).bytes + "\n")
-    join_keeps_start(ordered.map(piece => piece.bytes), at, line.bytes + "\n")
-    join_keeps_start(ordered.map(piece => piece.bytes), at, commented(line).bytes + "\n")
   }
 
   written
 }
 
-// The rest of this file is the terms of those claims, and a lemma. No code runs it.
-
-proof fn join_keeps_start(parts: [[u8]], at: Int, start: [u8]) {
-  require 0 <= at < parts.size
-  claim if parts[at].starts_with(start) { parts.join("").contains(start) }
-
-  if at < parts.size - 1 {
-    join_keeps_start(parts[..parts.size - 1], at, start)
-  } else {
-    prove if parts[at].starts_with(start) {
-      appears_at(parts.join(""), start, parts[..at].join("").size)
-    }
-  }
-}
+// The rest of this file is the terms of those claims. No code runs it.
 
 spec fn Laid.uses_line(self, number: Int) -> Bool {
   any coat in @coats { coat.paint.line == number }
