@@ -38,3 +38,4 @@ END
 "$PROGRAM" largest.txt out > recipes.txt
 grep -qx 'night #101010 over #ffffff' recipes.txt
 grep -qx '  recipe 1 as painted: #101010 misses by 0.0 (exact)' recipes.txt
+grep -q '^wash ink [0-9]* rectangle -1000000,-1000000 1000000,1000000$' out/plan.txt
