@@ -50,4 +50,5 @@
 - A plan keeps the sheet's byte-order mark. Any CRs at the end of a line count as its ending, and become one LF.
 - A glaze's `// ` goes before its indent. But if the line begins with a form feed or a CR, it goes after the last of those, since a comment can't hold one.
 - A plan's washes spell the soft width as she did, like the shape, so `soft 08` stays `soft 08`.
-- A paint's line moves with its own comment, and a comment on the line above it stays behind. Of two recipes that tie exactly, a target in the plan may then list the other.
+- A paint's line moves with its own comment, and a comment on the line above it stays behind.
+- Moving a paint can change which of two exactly tied recipes a target lists when the plan is run. It never changes the painting.
