@@ -34,3 +34,49 @@ I saw each of these. They may be as you want them, but could hurt.
 4. **A thin reserve that isn't a stroke still paints a dark line.** On `paper 200 40 white`, under `wash lapis 50 circle 0,0 999`, `reserve polygon 10,20 190,20 190,21` leaves nothing bare in 90 of its 180 columns. Pixel 50,19 is #2541a9, in a wash of about #5c7bcc. You asked for only strokes to be widened.
 5. **Grain lightens a dark paint by more than NOTES.md suggests.** It says up to about 2 points, which holds if each pixel's lightness is averaged. Averaged as light, as a ground is, it's more. At granulation 100 and strength 100 on white, `over-white #1c2f47 over-black #04070c` comes to #25384e, 3.4 points lighter. `over-white #101010 over-black #000000` comes to #1a1a1a, 4.5 points lighter.
 6. **Many passages are slow with a large palette.** With 48 paints, 40 targets on bare paper take 2 s, and 40 over one and the same passage take 42 s.
+
+## 2027-01-07, a second review, of commit 640f51c
+Two new bugs: one in the painting, and one of speed. The code hasn't changed since the review above, so all that it lists is still open.
+
+### What I tried
+That review was mostly of recipes and plans, so I looked at what's painted.
+- Graded, soft, dot-like and self-crossing shapes, and glazes on very small ones.
+- 400 reserved polygons of four to nine random corners, against whole-number geometry. 300 reserved blobs and strokes, each also written backward. No pixel differed.
+- Opaque, clear, white and black paints, on white and dark paper, and 3,000 layers deep. Washes among dense reserves.
+- 1,907 colors in `hsl`, `rgb`, short hex and names, against Chromium. Two differed, by one level. I also looked at the swatches there.
+- On A3 paper: grass, a sunburst, a scribble, 2,480 reserved reeds, and wide or soft shapes traced with thousands of points.
+- Folder names with wildcards, newlines, `..` or bytes that aren't UTF-8, a sheet that's hard-linked to the plan, a picture that's a pipe, and a full or closed output.
+
+### Bugs
+**1. A graded stroke doesn't reach the strengths that are written.** This is a leaf that should fade to nothing:
+
+    paper 300 400 white
+    paint lapis over-white #2440a8 over-black #0a1238
+    wash lapis 100 to 0 stroke 120 150,60 150,300
+    target tip white over rectangle 148,304 152,309
+
+README.md says that `to` grades a wash from top to bottom, and the mark ends at about y = 312. So its tip should be almost bare. It is for other shapes of the same height: with `ellipse 150,180 60 132`, the heading is `tip #ffffff over #f6f9fd`, and a blob and a polygon are much the same.
+
+It printed `tip #ffffff over #c2d1f0`, which is about strength 15, and the tip has a plain blue rim. The top is too weak as well: pixel 150,60 is #3f5ebc, and the ellipse's is #3250b3. It shows most on a stroke that's wide for its height, but also on `stroke 60 150,50 150,350`.
+
+**2. A blob with many upright spikes takes minutes.** This is a bed of reeds on A3 paper, as one outline of about 2,000 points:
+
+    {
+      echo 'paper 4961 3508 white'
+      echo 'paint lapis over-white #2440a8 over-black #0a1238'
+      echo -n 'wash lapis 40 blob 0,3508'
+      for x in $(seq 0 5 4955); do echo -n " $x,3400 $((x + 2)),1700"; done
+      echo ' 4960,3508'
+    } > reeds.txt
+    time tmp/main reeds.txt tmp/reeds
+
+README.md says that outlines of thousands of points are painted in seconds. This one is, in 3 s, if it's turned on its side by swapping every x and y, and the paper's sides.
+
+It took 5 min 28 s, with all four cores busy. Half as many reeds took 92 s, and 124 took 19 s. As a `polygon` it took 22 s. I stopped a like `reserve blob`, of 2,500 points, after 200 s. Unlike the rain above, this is a single shape, and it hardly slants.
+
+### For the owner to decide
+I saw each of these too.
+
+1. **Fine reserves drain a wash far away from them.** On `paper 1000 400 white`, lay `wash lapis 50 circle 0,0 9999`, with lapis as above. The left 200 columns average #6482cf. Now add a fence, `reserve rectangle X,0 X+2,400` for every sixth X from 300 to 996. The same columns become #859fdc, which is 9.3 points paler and looks like strength 35. They're 100 pixels or more from the fence, and its first post cuts them off from the rest. Reserved rain does much the same. No grain is lost, but should pigment cross dry paper to reach a rim?
+2. **A paint that's recorded as fully opaque can give a recipe that no real paint would.** Take `paint yellow over-white #ffd800 over-black #ffd800`, on `paper 9 9 #203060`. For `target coral #f7575c` it prints `yellow 1: #f75a5b misses by 0.6 (hard to tell apart)`, so the faintest yellow turns navy to bright coral. Recorded one level darker over black, as #fed700, it misses by 6.3. Likewise a white that's #ffffff over both turns that navy to #f7f7f7 at strength 1. Should such a record get a warning?
+3. **A thin glaze comes out far from its recipe.** After the example, `glaze g #7a8f45 stroke 2 400,690 500,700` lays a recipe that misses by 1.3, and as painted it misses by 9.5. At width 6 that's 4.7. The last line does say so. But README.md blames only grain, rims and an uneven ground, and a wash on that thin stroke also wanders off about a quarter of its pixels.
