@@ -573,3 +573,51 @@ test "a plan lists a paint above the first glaze that lays it" with scenarios {
     )
   )
 }
+
+const not_ours =
+  "plan.txt isn't what a run last saved in this folder: move it, or give another folder"
+
+// Every file on the machine, with what it holds.
+fn all_files() -> Map<Text, List<u8>> { main_host().edit_disk(disk => copy disk.files) }
+
+fn expect_refused(command: Str, message: Str) {
+  before = all_files()
+  expect run_command(command) == refusal(2, message)
+  expect all_files() == before
+}
+
+test "a plan that she edited is kept, even after it has been run in its own folder" with scenarios {
+  above = """
+    paper 120 80 white
+    paint lapis over-white #2440a8 over-black #0a1238
+    paint weld over-white #f7cf27 over-black #3a3008
+    """
+  moss = """
+    moss #7a8f45
+      lapis 36, then weld 63: #838b45 misses by 1.7 (close)
+      weld 100, then weld 100: #efa909 misses by 20.1 (clearly different)
+      lapis 40: #7894d7 misses by 20.6 (clearly different)
+    """
+  sky = """
+    sky #8fa4d0
+      lapis 32, then weld 4: #8ca4d0 misses by 0.4 (hard to tell apart)
+      lapis 32: #8ca5df misses by 2.2 (close)
+      weld 100, then weld 100: #efa909 misses by 23.9 (clearly different)
+    """
+  edited = """
+    {above}
+    wash weld 35 circle 60,40 30  // stronger, as I tried it
+    target moss #7a8f45
+    target sky #8fa4d0
+
+    """
+  with_tool(() => {
+    write_file("study.txt", "{above}\nwash weld 20 circle 60,40 30\ntarget moss #7a8f45\n")
+    expect run_command("study.txt out") == CommandResult { stdout: "{moss}\n" }
+    write_file("out/plan.txt", edited)
+    expect_refused("study.txt out", not_ours)
+    expect run_command("out/plan.txt out") == CommandResult { stdout: "{moss}\n{sky}\n" }
+    expect_refused("study.txt out", not_ours)
+    expect read_file("out/plan.txt") == edited
+  })
+}

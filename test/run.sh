@@ -39,6 +39,20 @@ for link in 'ln -s' ln; do
   printf 'paper 2 1 white\r\n' | cmp - linked/study.txt
 done
 
+# Another sheet of hers is kept too, whether it's named plan.txt or plan.txt is a link to it.
+for link in cp 'ln -s' ln; do
+  rm -rf linked
+  mkdir linked
+  echo 'paper 2 1 white' > linked/final.txt
+  (cd linked && $link final.txt plan.txt)
+  code=0
+  "$PROGRAM" study.txt linked 2> err || code=$?
+  [ "$code" = 2 ]
+  grep -q 'plan.txt.*move it, or give another folder' err
+  echo 'paper 2 1 white' | cmp - linked/plan.txt
+  [ "$(ls -A linked | wc -l)" -eq 2 ]
+done
+
 # The work is spread over the cores, and the same sheet still has to give the same pictures.
 cat > twice.txt <<END
 paper 400 300 ivory
