@@ -1,6 +1,7 @@
 // These tests run the real main on a simulated machine.
+import file_details
 import server/scenarios {
-  CommandResult, main_host, read_file, read_file_bytes, run_command, write_file,
+  CommandResult, main_host, read_file, read_file_bytes, remove_file, run_command, write_file,
 }
 
 const study = """
@@ -619,5 +620,63 @@ test "a plan that she edited is kept, even after it has been run in its own fold
     expect run_command("out/plan.txt out") == CommandResult { stdout: "{moss}\n{sky}\n" }
     expect_refused("study.txt out", not_ours)
     expect read_file("out/plan.txt") == edited
+  })
+}
+
+// There are few sheets, so that she often runs or writes one that has been there before.
+type Draft = Int where 1 <= it <= 3
+
+// Each of these is its own plan.
+fn draft(number: Draft) -> Text { "paper {number} 1 white\n" }
+
+type Deed = run(Draft) | run_in_place | write(Draft) | annotate | move_away
+
+fn make_link(target: Path, at: Path) {
+  main_host().edit_disk(disk => {
+    disk.folders["out"] = true
+    with Fs, Disk, FileInfo, FileControl = edit disk {
+      file_details.make_symlink(target, at) catch e { panic("couldn't make the link: {e}") }
+    }
+  })
+}
+
+test "whatever she does in a folder, a run only ever replaces a plan that a run saved" (
+  deeds: [Deed; 8],
+  is_linked: Bool,
+) with scenarios {
+  with_tool(() => {
+    file = if is_linked { "out/final.txt" } else { "out/plan.txt" }
+    if is_linked { make_link("final.txt", "out/plan.txt") }
+    var last_saved: Text? = none, plan: Text? = none
+    for deed in deeds {
+      match deed {
+        :run(number) => {
+          write_file("study.txt", draft(number))
+          if plan is none or plan == last_saved or plan == draft(number) {
+            expect run_command("study.txt out") == CommandResult {}
+            (last_saved, plan) = (draft(number), draft(number))
+          } else {
+            expect_refused("study.txt out", not_ours)
+          }
+        }
+        :run_in_place => if plan is not none {
+          expect run_command("out/plan.txt out") == CommandResult {}
+        }
+        :write(number) => {
+          write_file(file, draft(number))
+          plan = draft(number)
+        }
+        :annotate => if plan is some(held) {
+          write_file(file, "{held}// my note\n")
+          plan = "{held}// my note\n"
+        }
+        :move_away => {
+          remove_file(file)
+          plan = none
+        }
+      }
+
+      expect read_file(file) == plan
+    }
   })
 }
