@@ -1,8 +1,5 @@
 # Notes
 
-## Open question
-- What should happen when the sheet is the folder's own `plan.txt`, or is linked to it? A plan from an earlier run is to be replaced, but rule 7 says that the sheet never is. For now, a sheet that's already its own plan is left alone, and the run succeeds. Any other, such as one with a glaze, is refused with exit code 2, and nothing is printed or saved.
-
 ## Rules that must always hold
 1. What I reserve as bare paper stays exactly the paper's color, and a reserved stroke is bare from end to end.
 2. Settling only moves pigment around inside a wash. Not one grain is lost or made.
@@ -16,6 +13,7 @@
 10. No glaze touches a reserve, or uses a paint that I don't own.
 11. The plan is itself a sheet, and gives the same painting, byte for byte.
 12. Nothing that I wrote is missing from the plan.
+13. A run never destroys a plan that I wrote or edited.
 
 ## Other rules
 - She owns every paint that she lists, unless she marks it `unowned`.
@@ -47,6 +45,11 @@
 - A mistake in how a line is written, such as `recipe 4`, is reported before an empty passage or an unlisted recipe, wherever it is. Of those two kinds, the earliest is reported.
 - Both pictures are replaced on every run, even with no washes or no targets, so that an old one isn't taken for new.
 - A mistake leaves an earlier run's plan where it is, as it does the pictures.
+- If `plan.txt` already holds the plan of another sheet that's run there, it counts from then on as saved by that run, whoever wrote it.
+- `plan.txt` goes by what it holds, and not by its date. If she undoes her edits, it can be replaced again.
+- A `.last-plan` that isn't a run's record is hers too, and is refused likewise.
+- Runs into one folder take turns to save. If she edits the plan while a run is saving the pictures, they stay saved, and the run is then refused.
+- A run that's cut off between saving the plan and its record leaves a plan that counts as hers, until the same sheet is run there again.
 - A plan keeps the sheet's byte-order mark. Any CRs at the end of a line count as its ending, and become one LF.
 - A glaze's `// ` goes before its indent. But if the line begins with a form feed or a CR, it goes after the last of those, since a comment can't hold one.
 - A plan's washes spell the soft width as she did, like the shape, so `soft 08` stays `soft 08`.

@@ -2,6 +2,7 @@
 import cli
 import io
 import system
+import ./keeping
 import ./planning
 import ./previewing
 import ./reading
@@ -20,11 +21,13 @@ Options is cli.Cli { sheet as "SHEET", folder as "FOLDER" }
 
 data WouldOverwriteSheet { what: Text }
 
+fn plan_in(folder: Path) -> Path { "{folder}/plan.txt" }
+
 // All that the program does to files goes through `run`, whose claims say what that may be.
 claim never uses files except [run]
 
 fn run(sheet_path: Path, folder: Path) {
-  claim never uses files except [files.read, io.make_folders, io.save]
+  claim never uses files except [files.read, io.make_folders, io.lock, io.save]
 
   // Nothing is made or saved until the whole sheet has been read and painted without a mistake.
   claim before io.make_folders(_, _) {
@@ -40,6 +43,13 @@ fn run(sheet_path: Path, folder: Path) {
 
   // A file is only saved once it has been found not to be the sheet.
   claim before io.save(path, _, _) { io.is_same_file(sheet_path, path) returned false }
+
+  // Nothing is saved until plan.txt has been found not to be hers, unless it's the sheet. Then the
+  // claim above keeps it.
+  claim before io.save(_, _, _) {
+    io.is_same_file(sheet_path, plan_in(folder)) returned true
+      or keeping.check_replaceable(plan_in(folder)) returned _
+  }
 
   // A run that succeeds has saved and printed what the other claims are about, from that sheet.
   claim if succeeds {
@@ -69,19 +79,36 @@ fn run(sheet_path: Path, folder: Path) {
   plan = planning.plan(text, preview.suggestions)
   painting_path: Path = "{folder}/painting.ppm"
   swatches_path: Path = "{folder}/swatches.svg"
-  plan_path: Path = "{folder}/plan.txt"
+  plan_path = plan_in(folder)
+  record_path: Path = "{folder}/.last-plan"
   io.make_folders(folder)
+
+  // Runs take turns, so that one run's plan is never seen with another's record. On a disk with no
+  // locks, the worst that comes of that is a needless refusal.
+  lock = some(io.lock("{folder}/")) catch io.Error { reason: :unsupported, .. } { none }
   if io.is_same_file(sheet_path, painting_path) or io.is_same_file(sheet_path, swatches_path) {
     fail WouldOverwriteSheet { what: "a picture" }
+  }
+
+  if io.is_same_file(sheet_path, record_path) {
+    fail WouldOverwriteSheet { what: "the plan's record" }
   }
 
   // She may run a plan where it was saved. If it's still its own plan, there's nothing to replace.
   is_plan_file = io.is_same_file(sheet_path, plan_path)
   if is_plan_file and plan != text { fail WouldOverwriteSheet { what: "the plan" } }
+  if not is_plan_file { keeping.check_replaceable(plan_path, record_path, plan) }
 
   io.save(painting_path, preview.painting.ppm())
   io.save(swatches_path, swatches.svg(preview.suggestions))
-  if not is_plan_file { io.save(plan_path, plan) }
+  if not is_plan_file {
+    // Large pictures take a while to save, and she may have edited the plan meanwhile.
+    keeping.check_replaceable(plan_path, record_path, plan)
+    io.save(plan_path, plan)
+    io.save(record_path, keeping.record_of(plan))
+  }
+
+  _ = take lock
   io.write_stdout(report.report(preview.suggestions))
 }
 
@@ -95,6 +122,7 @@ fn main() -> u8 {
     return match e {
       reading.Mistake(mistake) => complain(1, "line {mistake.line}: {mistake.message}")
       WouldOverwriteSheet(clash) => complain(2, "{clash.what} would overwrite the sheet")
+      keeping.NotOurs(file) => complain(2, file.message())
       io.Error(error) => complain(2, "{error}")
     }
   }

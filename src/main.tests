@@ -1,5 +1,6 @@
 // These tests run the real main on a simulated machine.
 import file_details
+import sim
 import server/scenarios {
   CommandResult, main_host, read_file, read_file_bytes, remove_file, run_command, write_file,
 }
@@ -401,7 +402,8 @@ test "a glaze whose recipe isn't listed is a mistake" with scenarios {
 
 test "a plan from an earlier run is replaced, even by a sheet with no glazes" with scenarios {
   with_tool(() => {
-    write_file("out/plan.txt", "yesterday's")
+    write_file("yesterday.txt", "paper 1 1 white")
+    expect run_command("yesterday.txt out") == CommandResult {}
     expect run_command("study.txt out") == CommandResult {}
     expect read_file("out/plan.txt") == "{study}\n"
   })
@@ -509,7 +511,7 @@ test "a plan has no wash for a passage that's left as it is" with scenarios {
     target deep #3a55ad over ellipse 70,40 25 15
     """
   with_tool(() => {
-    write_file("out/plan.txt", "yesterday's")
+    expect run_command("study.txt out") == CommandResult {}
     expect_plan(
       "{sheet}\n",
       """
@@ -678,5 +680,67 @@ test "whatever she does in a folder, a run only ever replaces a plan that a run 
 
       expect read_file(file) == plan
     }
+  })
+}
+
+test "a file of hers isn't overwritten by the plan's record" with scenarios {
+  with_tool(() => {
+    write_file("out/.last-plan", draft(1))
+    expect_refused("out/.last-plan out", "the plan's record would overwrite the sheet")
+    expect_refused(
+      "study.txt out",
+      ".last-plan isn't a run's record of its plan: move it, or give another folder",
+    )
+  })
+}
+
+test "two runs into one folder don't take each other's plan for hers" with scenarios {
+  with_tool(() => {
+    for number in 1..=3 { write_file("{number}.txt", draft(number)) }
+    expect run_command("3.txt out") == CommandResult {}
+    scenarios.check_concurrent("1.txt out", "2.txt out")
+  })
+}
+
+test "however a run is cut short, running it again leaves a plan that can be replaced"
+    with scenarios {
+  with_tool(() => {
+    for number in 1..=2 { write_file("{number}.txt", draft(number)) }
+    expect run_command("1.txt out") == CommandResult {}
+    _ = simulate(() => run_command("2.txt out"))
+    expect run_command("2.txt out") == CommandResult {}
+    expect run_command("1.txt out") == CommandResult {}
+    expect read_file("out/plan.txt") == draft(1)
+  })
+}
+
+test "an edit that she saves while the pictures are being saved is kept" with scenarios {
+  with_tool(() => {
+    expect run_command("study.txt out") == CommandResult {}
+    swatches = read_file("out/swatches.svg")
+    write_file("study.txt", study + "\ntarget rose pink")
+    operation = each(1..=120)
+    (outcome, is_edited) = sim.pause_at_file_operation(
+      operation,
+      1m,
+      () => run_command("study.txt out"),
+      _ => {
+        is_early = read_file("out/swatches.svg") == swatches
+        if is_early { write_file("out/plan.txt", draft(1)) }
+        is_early
+      },
+    )
+
+    if operation == 120 { expect is_edited != true }  // So no operation was left out.
+    if is_edited == true {
+      expect outcome == refusal(2, not_ours) and read_file("out/plan.txt") == draft(1)
+    }
+  })
+}
+
+test "a disk with no locks can still be used" with scenarios {
+  with_tool(() => {
+    main_host().edit_disk(disk => { disk.has_flock = false })
+    expect run_command("study.txt out") == CommandResult {}
   })
 }
