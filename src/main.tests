@@ -744,3 +744,15 @@ test "a disk with no locks can still be used" with scenarios {
     expect run_command("study.txt out") == CommandResult {}
   })
 }
+
+test "the painting isn't lost to swatches that are a link to it" with scenarios {
+  with_tool(() => {
+    write_file("out/painting.ppm", "yesterday's")
+    make_link("painting.ppm", "out/swatches.svg")
+    expect_refused("study.txt out", one_file("painting.ppm", "swatches.svg"))
+  })
+}
+
+fn one_file(first: Str, second: Str) -> Text {
+  "{first} and {second} are one file: move one of them, or give another folder"
+}
