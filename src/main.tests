@@ -633,11 +633,13 @@ fn draft(number: Draft) -> Text { "paper {number} 1 white\n" }
 
 type Deed = run(Draft) | run_in_place | write(Draft) | annotate | move_away
 
-fn make_link(target: Path, at: Path) {
+fn make_link(target: Str, at: Str) {
   main_host().edit_disk(disk => {
     disk.folders["out"] = true
     with Fs, Disk, FileInfo, FileControl = edit disk {
-      file_details.make_symlink(target, at) catch e { panic("couldn't make the link: {e}") }
+      file_details.make_symlink(system.any_path(target), system.any_path(at)) catch e {
+        panic("couldn't make the link: {e}")
+      }
     }
   })
 }
@@ -755,4 +757,35 @@ test "the painting isn't lost to swatches that are a link to it" with scenarios 
 
 fn one_file(first: Str, second: Str) -> Text {
   "{first} and {second} are one file: move one of them, or give another folder"
+}
+
+const outputs: List<Text> = ["painting.ppm", "swatches.svg", "plan.txt", ".last-plan"]
+
+// An output is a link to another one, or to a spare name. What it leads to may not exist yet.
+test "however the outputs are linked, each is saved in its own file or none is saved"
+    with scenarios {
+  with_tool(() => {
+    expect run_command("study.txt plain") == CommandResult {}
+    (one, other) = (each(0..4), each(0..4))
+    if one == other { return }
+
+    (is_direct, is_shared, is_there) = (each(true, false), each(true, false), each(true, false))
+    end = if is_direct { outputs[other] } else { "spare" }
+    if is_there {
+      write_file("out/{end}", read_file_bytes("plain/{outputs[other]}") else [])
+    }
+
+    if not is_direct { make_link("spare", "out/{outputs[other]}") }
+    if is_shared { make_link("../out/{end}", "out/{outputs[one]}") }
+
+    if is_shared {
+      expect_refused("study.txt out", one_file(outputs[min(one, other)], outputs[max(one, other)]))
+    } else {
+      expect run_command("study.txt out") == CommandResult {}
+      for at, name in outputs {
+        file = if at == other { end } else { name }
+        expect read_file_bytes("out/{file}") == read_file_bytes("plain/{name}")
+      }
+    }
+  })
 }

@@ -53,6 +53,21 @@ for link in cp 'ln -s' ln; do
   [ "$(ls -A linked | wc -l)" -eq 2 ]
 done
 
+# Two outputs are one file by a hard link, a full path or a chain of links, even to a missing file.
+for links in 'touch painting.ppm; ln painting.ppm swatches.svg' \
+    'ln -s "$PWD/painting.ppm" swatches.svg' \
+    'ln -s . here; ln -s here/spare swatches.svg; ln -s plan.txt spare'; do
+  rm -rf linked
+  mkdir linked
+  (cd linked && eval "$links")
+  ls -lA linked > before
+  code=0
+  "$PROGRAM" study.txt linked 2> err || code=$?
+  [ "$code" = 2 ]
+  grep -q 'are one file' err
+  ls -lA linked | cmp - before
+done
+
 # The work is spread over the cores, and the same sheet still has to give the same pictures.
 cat > twice.txt <<END
 paper 400 300 ivory
