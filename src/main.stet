@@ -1,5 +1,6 @@
 // watercolor SHEET FOLDER
 import cli
+import file_details
 import io
 import system
 import ./keeping
@@ -20,8 +21,22 @@ data Options {
 Options is cli.Cli { sheet as "SHEET", folder as "FOLDER" }
 
 data WouldOverwriteSheet { what: Text }
+data OneFile { first: Text, second: Text }
 
 fn plan_in(folder: Path) -> Path { "{folder}/plan.txt" }
+
+// Fails if two of these named outputs are one file, or would be once they were saved.
+fn check_apart(outputs: [(Str, Path)]) {
+  // A save goes through a link even if its file is missing, and `is_same_file` can't see that one.
+  ends = outputs.map(((_, path)) => file_details.resolve_link(path))
+  for later, end in ends {
+    for earlier, other in ends[..later] {
+      if io.is_same_file(end, other) or (io.is_within(end, other) and io.is_within(other, end)) {
+        fail OneFile { first: outputs[earlier].0, second: outputs[later].0 }
+      }
+    }
+  }
+}
 
 // All that the program does to files goes through `run`, whose claims say what that may be.
 claim never uses files except [run]
@@ -97,6 +112,13 @@ fn run(sheet_path: Path, folder: Path) {
   // She may run a plan where it was saved. If it's still its own plan, there's nothing to replace.
   is_plan_file = io.is_same_file(sheet_path, plan_path)
   if is_plan_file and plan != text { fail WouldOverwriteSheet { what: "the plan" } }
+
+  check_apart([
+    ("painting.ppm", painting_path),
+    ("swatches.svg", swatches_path),
+    ("plan.txt", plan_path),
+    (".last-plan", record_path),
+  ])
   if not is_plan_file { keeping.check_replaceable(plan_path, record_path, plan) }
 
   io.save(painting_path, preview.painting.ppm())
@@ -122,6 +144,10 @@ fn main() -> u8 {
     return match e {
       reading.Mistake(mistake) => complain(1, "line {mistake.line}: {mistake.message}")
       WouldOverwriteSheet(clash) => complain(2, "{clash.what} would overwrite the sheet")
+      OneFile(pair) => complain(
+        2,
+        "{pair.first} and {pair.second} are one file: move one of them, or give another folder",
+      )
       keeping.NotOurs(file) => complain(2, file.message())
       io.Error(error) => complain(2, "{error}")
     }
