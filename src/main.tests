@@ -789,3 +789,26 @@ test "however the outputs are linked, each is saved in its own file or none is s
     }
   })
 }
+
+test "a graded stroke fades to nothing at its tips" with scenarios {
+  set_time_limit(120s)
+  expect_recipes(
+    """
+      paper 600 400 white
+      paint lapis over-white #2440a8 over-black #0a1238
+      wash lapis 100 to 0 stroke 120 150,60 150,300
+      wash lapis 100 to 0 stroke 80 340,250 450,100 560,250
+      target tip #ffffff over rectangle 148,304 152,309
+      target crown #2440a8 over rectangle 440,66 460,74
+      target foot #ffffff over rectangle 338,246 344,252
+      """,
+    """
+      tip #ffffff over #f6f8fd
+        leave as it is: #f6f8fd misses by 2.3 (close)
+      crown #2440a8 over #3756b7
+        lapis 21: #2440a8 misses by 0.0 (exact)
+      foot #ffffff over #eff3fb
+        leave as it is: #eff3fb misses by 3.9 (close)
+      """,
+  )
+}
