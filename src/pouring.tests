@@ -107,3 +107,45 @@ test "well inside its edge, a soft wash is graded just as a hard one is" (
   hard = poured("{top} to {bottom} {shape}")
   expect soft.map(cell => (cell.pixel, cell.grains)) == hard.map(cell => (cell.pixel, cell.grains))
 }
+
+type Place = Int where 0 <= it <= 40
+type Length = Int where 1 <= it <= 60
+
+// How near the shape comes to a level line that's far from it. This goes by its depth alone.
+fn gap_to(y: F64, shape: shapes.Shape) -> F64 {
+  List.filled_by(60 * 16, step => -shape.depth(vec2(F64(step) / 16 - 10, y))).min()
+    else panic("there are steps")
+}
+
+test "any graded wash runs between its two strengths over the height of its own shape" (
+  strengths: (Percent, Percent),
+  places: [(Place, Place); 4],
+  size: Length,
+  softness: Softness?,
+) {
+  points = places.map(((x, y)) => "{x},{y}")
+  shape = each(
+    "rectangle {points[0]} {points[1]}",
+    "circle {points[0]} {size}",
+    "ellipse {points[0]} 9 {size}",
+    "polygon {points.join(" ")}",
+    "blob {points.join(" ")}",
+    "stroke {size} {points[..2].join(" ")}",
+    "stroke {size} {points.join(" ")}",
+  )
+  study = reading.read_sheet("""
+    paper 1 1 white
+    paint ink over-white navy over-black black
+    wash ink {strengths.0} to {strengths.1} {softness.map(width => "soft {width}") else ""} {shape}
+    """)
+  (wash, surface) = (washes_in(study)[0], Surface(study))
+  (top, bottom) = (gap_to(-9999, wash.shape) - 9999, 9999 - gap_to(9999, wash.shape))
+  if bottom - top < 0.9 { return }  // A flat outline has no height to be graded over.
+
+  // The top and the bottom have been found to within a tenth of a pixel.
+  range = F64(strengths.1 - strengths.0)
+  for down in [0.0, 0.3, 1.0] {
+    strength = Brush { wash, surface, pattern: 0 }.strength_at(vec2(0, top + (bottom - top) * down))
+    expect strength.is_near(F64(strengths.0) + range * down, range.abs() * 0.1 / (bottom - top))
+  }
+}
