@@ -14,6 +14,7 @@
 11. The plan is itself a sheet, and gives the same painting, byte for byte.
 12. Nothing that I wrote is missing from the plan.
 13. A run never destroys a plan that I wrote or edited.
+14. A graded wash runs between its two strengths over the height of its own shape, whatever the shape.
 
 ## Other rules
 - She owns every paint that she lists, unless she marks it `unowned`.

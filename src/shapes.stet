@@ -9,7 +9,7 @@ pub type Point = vectors.Vec2<F64>
 pub type Corners = List<Point> where it.size >= 3
 pub type Waypoints = List<Point> where it.size >= 2
 
-// The upright rectangle around a shape.
+// The smallest upright rectangle around a shape. A graded wash runs from its top to its bottom.
 pub data Bounds { low: Point, high: Point }
 
 data Ellipse { center: Point, radii: Point }
@@ -34,6 +34,15 @@ pub fn Bounds.distance_to(self, point: Point) -> F64 {
   (point - point.max(@low).min(@high)).length()
 }
 
+fn bounds_around(dabs: [Dab]) -> Bounds {
+  var bounds = Bounds { low: dabs[0].center, high: dabs[0].center }
+  for Dab { center, radius } in dabs {
+    bounds = bounds.joined(Bounds { low: center, high: center }.widened(radius))
+  }
+
+  bounds
+}
+
 pub fn ellipse(center: Point, radii: Point) -> Shape {
   require radii.x > 0 and radii.y > 0
 
@@ -44,8 +53,8 @@ pub fn ellipse(center: Point, radii: Point) -> Shape {
 }
 
 pub fn polygon(corners: Corners) -> Shape {
-  sides = Trail((corners + [corners[0]]).map(center => Dab { center, radius: 0 }))
-  Shape { bounds: sides.bounds, form: :outline(sides) }
+  sides = (corners + [corners[0]]).map(center => Dab { center, radius: 0 })
+  Shape { bounds: bounds_around(sides), form: :outline(Trail(sides)) }
 }
 
 pub fn rectangle(corner: Point, opposite: Point) -> Shape {
@@ -87,8 +96,8 @@ pub fn stroke(width: F64, points: Waypoints, least_width: F64 = 0) -> Shape {
     Dab { center: curve[at], radius: width / 2 * pressure }
   })
 
-  mark = Trail(no_thinner_than(least_width / 2, dabs))
-  Shape { bounds: mark.bounds.widened(max(width, least_width) / 2), form: :stroke(mark) }
+  mark = no_thinner_than(least_width / 2, dabs)
+  Shape { bounds: bounds_around(mark), form: :stroke(Trail(mark)) }
 }
 
 // The distance from the edge, of a point at this offset from the center. The nearest place on the

@@ -8,7 +8,7 @@ pub data Dab { center: Point, radius: F64 }
 pub type Parts = piece(Dab, Dab) | halves(Trail, Trail)
 
 // The bounds are around the dabs' centers, and `widest` is their largest radius.
-pub type Trail { pub readonly bounds: Bounds, widest: F64, pub readonly parts: Parts }
+pub type Trail { bounds: Bounds, widest: F64, pub readonly parts: Parts }
 
 pub fn Trail.new(dabs: [Dab]) -> Trail {
   require dabs.size >= 2
