@@ -1,0 +1,36 @@
+#!/bin/sh
+# A shape takes about as long whichever way it leans. Each sheet takes a few seconds, and would take
+# minutes if its time went by the upright rectangles around its parts.
+set -eu
+
+# Paints the entries on standard input, and saves what's printed: paint_in_time WHAT WIDTH HEIGHT
+paint_in_time() {
+  {
+    echo "paper $2 $3 white"
+    echo 'paint lapis over-white #2440a8 over-black #0a1238'
+    cat
+  } > study.txt
+  timeout 45 "$PROGRAM" study.txt out > recipes.txt ||
+    { echo "$1 wasn't painted in time" >&2; exit 1; }
+}
+
+# Prints the points of a reed at every fifth X: reeds FIRST_X LAST_X ROOT_Y TIP_Y LEAN
+reeds() {
+  seq "$1" 5 "$2" |
+    awk -v root="$3" -v tip="$4" -v lean="$5" '{ printf " %d,%d %d,%d", $1, root, $1 + lean, tip }'
+}
+
+paint_in_time 'a bed of reeds' 2400 1200 <<END
+wash lapis 40 blob 0,1200 $(reeds 0 2395 1150 400 2) 2400,1200
+target tops #6482cf over rectangle 100,420 400,520
+target roots #6482cf over rectangle 2000,1000 2300,1100
+END
+diff - recipes.txt <<END
+tops #6482cf over #e3e8f6
+  lapis 42: #6682ce misses by 0.3 (hard to tell apart)
+roots #6482cf over #9baee0
+  lapis 21: #6782cd misses by 0.5 (hard to tell apart)
+END
+
+echo "wash lapis 40 blob 0,3508 $(reeds 0 4955 3400 1700 2) 4960,3508" |
+  paint_in_time 'a bed of reeds on A3' 4961 3508
