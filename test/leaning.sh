@@ -34,3 +34,16 @@ END
 
 echo "wash lapis 40 blob 0,3508 $(reeds 0 4955 3400 1700 2) 4960,3508" |
   paint_in_time 'a bed of reeds on A3' 4961 3508
+
+# These beds run far off the paper, so that they have many reeds and few pixels.
+for lean in 2 900 -900 9000; do
+  bed="-10000,600 $(reeds -10000 20000 550 20 $lean) 20000,600"
+  for shape in polygon blob 'stroke 2'; do
+    paint_in_time "a $shape of reeds that lean by $lean" 800 600 <<END
+wash lapis 40 $shape $bed
+wash lapis 40 soft 30 $shape $bed
+target bed navy over $shape $bed
+END
+    echo "reserve $shape $bed" | paint_in_time "a reserved $shape that leans by $lean" 800 600
+  done
+done
