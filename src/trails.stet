@@ -1,28 +1,59 @@
 // A line of straight pieces, such as an outline or the path of a brush. It's split in halves again
 // and again, so that a point is only measured against the few pieces that could matter to it.
+import vectors { vec2 }
 import ./shapes { Bounds, Point }
 
 // One place where the brush touches the paper. Along an outline, the radius is 0.
 pub data Dab { center: Point, radius: F64 }
 
+// A rectangle that leans along a direction of length 1, so that it can fit a slanted line as
+// closely as an upright one. Its bounds are measured along that direction, and across it.
+data Frame { along: Point, bounds: Bounds }
+
+fn turned(point: Point, along: Point) -> Point { vec2(along.dot(point), along.cross(point)) }
+
+// Far more than rounding can move a point as it's turned, and far less than a pixel.
+const slack = 1e-6
+
+fn Frame.new(dabs: [Dab], along: Point) -> Frame {
+  var low = turned(dabs[0].center, along), high = low
+  for dab in dabs {
+    place = turned(dab.center, along)
+    (low, high) = (low.min(place), high.max(place))
+  }
+
+  Frame { along, bounds: Bounds { low, high }.widened(slack) }
+}
+
+fn Frame.size(self) -> Point { @bounds.high - @bounds.low }
+
+fn smaller(one: Frame, other: Frame) -> Frame {
+  if one.size().x * one.size().y <= other.size().x * other.size().y { one } else { other }
+}
+
 pub type Parts = piece(Dab, Dab) | halves(Trail, Trail)
 
-// The bounds are around the dabs' centers, and `widest` is their largest radius.
-pub type Trail { bounds: Bounds, widest: F64, pub readonly parts: Parts }
+// The frame is around the dabs' centers, and `widest` is their largest radius.
+pub type Trail { frame: Frame, widest: F64, ends: (Point, Point), pub readonly parts: Parts }
 
 pub fn Trail.new(dabs: [Dab]) -> Trail {
   require dabs.size >= 2
 
+  ends = (dabs[0].center, dabs[dabs.size - 1].center)
+  frame = Frame(dabs, (ends.1 - ends.0).normalize() else vec2(1, 0))
   if dabs is [start, end] {
-    bounds = Bounds { low: start.center.min(end.center), high: start.center.max(end.center) }
-    return Trail { bounds, widest: max(start.radius, end.radius), parts: :piece(start, end) }
+    return Trail { frame, widest: max(start.radius, end.radius), ends, parts: :piece(start, end) }
   }
 
   middle = dabs.size / 2
   (first, second) = (Trail(dabs[..middle + 1]), Trail(dabs[middle..]))
+
+  // A curve mostly runs from one end toward the other, but a zigzag runs the way that its halves
+  // do.
   Trail {
-    bounds: first.bounds.joined(second.bounds),
+    frame: smaller(frame, smaller(Frame(dabs, first.frame.along), Frame(dabs, second.frame.along))),
     widest: max(first.widest, second.widest),
+    ends,
     parts: :halves(first, second),
   }
 }
@@ -41,7 +72,9 @@ fn piece_depth(start: Dab, end: Dab, point: Point) -> F64 {
 }
 
 // The point is no deeper than this in any of the pieces.
-fn Trail.depth_limit(self, point: Point) -> F64 { @widest - @bounds.distance_to(point) }
+fn Trail.depth_limit(self, point: Point) -> F64 {
+  @widest - @frame.bounds.distance_to(turned(point, @frame.along))
+}
 
 // How deep the point is in the mark that the dabs make, kept between `least` and `most`.
 pub fn Trail.depth(self, point: Point, least: F64, most: F64) -> F64 {
@@ -61,13 +94,13 @@ pub fn Trail.depth(self, point: Point, least: F64, most: F64) -> F64 {
 
 // Whether a ray from the point, to the right, crosses the trail an odd number of times.
 pub fn Trail.has_odd_crossings(self, point: Point) -> Bool {
-  if point.y < @bounds.low.y or point.y >= @bounds.high.y or point.x > @bounds.high.x {
-    return false
+  if @parts is :halves(first, second) and @frame.bounds.contains(turned(point, @frame.along)) {
+    return first.has_odd_crossings(point) != second.has_odd_crossings(point)
   }
 
-  match @parts {
-    :piece(Dab { center: start, .. }, Dab { center: end, .. }) =>
-      start.x + (point.y - start.y) / (end.y - start.y) * (end.x - start.x) > point.x
-    :halves(first, second) => first.has_odd_crossings(point) != second.has_odd_crossings(point)
-  }
+  // The trail and the straight line between its ends make a loop. The point is outside that loop,
+  // so the ray crosses it an even number of times, and the line can stand in for the trail.
+  (start, end) = @ends
+  (start.y > point.y) != (end.y > point.y)
+    and start.x + (point.y - start.y) / (end.y - start.y) * (end.x - start.x) > point.x
 }
