@@ -47,3 +47,18 @@ END
     echo "reserve $shape $bed" | paint_in_time "a reserved $shape that leans by $lean" 800 600
   done
 done
+
+# Prints an entry for each streak of rain: rain ENTRY STEP LAST_X HEIGHT LEAN
+rain() { for x in $(seq 0 "$2" "$3"); do echo "$1 $x,0 $((x + $5)),$4"; done; }
+
+{
+  rain 'wash lapis 30 stroke 3' 4 1196 1700 1200
+  echo 'target rain #6482cf over rectangle 1000,700 1300,900'
+} | paint_in_time 'a shower' 2400 1700
+diff - recipes.txt <<END
+rain #6482cf over #aabbe6
+  lapis 27: #6581cd misses by 0.4 (hard to tell apart)
+END
+
+rain 'wash lapis 30 stroke 3' 7 2793 3508 2000 | paint_in_time 'rain on A3' 4961 3508
+rain 'reserve stroke 3' 7 2793 3508 2000 | paint_in_time 'reserved rain on A3' 4961 3508
