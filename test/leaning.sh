@@ -62,3 +62,13 @@ END
 
 rain 'wash lapis 30 stroke 3' 7 2793 3508 2000 | paint_in_time 'rain on A3' 4961 3508
 rain 'reserve stroke 3' 7 2793 3508 2000 | paint_in_time 'reserved rain on A3' 4961 3508
+
+# Any thin shape has little of its rectangle, whether it's steep, shallow, bent or an outline.
+for use in 'wash lapis 30' 'wash lapis 30 soft 2' reserve; do
+  for n in $(seq 0 14 1400); do
+    echo "$use stroke 3 $((n + 3000)),0 $n,3508"
+    echo "$use stroke 3 0,$n 4961,$((n + 2000))"
+    echo "$use stroke 3 0,3508 2400,$n 4961,3508"
+    echo "$use polygon $n,0 $((n + 3000)),3508 $((n + 3004)),3508"
+  done | paint_in_time "a tangle of thin shapes, each a $use," 4961 3508
+done
