@@ -33,7 +33,7 @@ fn pixels_in_row(row: Int, shape: Shape, surface: Surface) -> List<u32> {
     == pixels_between(row * surface.paper.width, (row + 1) * surface.paper.width, shape, surface)
 
   var pixels = List<u32>()
-  if not (shape.bounds.low.y <= F64(row) + 0.5 <= shape.bounds.high.y) {
+  if shape.runs_near(F64(row) + 0.5, 0).is_empty() {
     prove every pixel in row * surface.paper.width..(row + 1) * surface.paper.width {
       not is_in_passage(pixel, shape, surface)
     } by {
@@ -44,13 +44,16 @@ fn pixels_in_row(row: Int, shape: Shape, surface: Surface) -> List<u32> {
   }
 
   paper = surface.paper
+  var is_covered = List.filled(paper.width, false)
+  shape.mark(row, edit is_covered)
   for pixel in row * paper.width..(row + 1) * paper.width {
     invariant pixels.map(found => Int(found))
       == pixels_between(row * paper.width, pixel, shape, surface)
 
-    if shape.covers(paper.center_of(pixel)) and not surface.spots[pixel].is_reserved {
-      pixels.push(u32(pixel))
-    }
+    column = pixel - row * paper.width
+    prove pixel / paper.width == row and pixel % paper.width == column
+    prove is_covered[column] == shape.covers(paper.center_of(pixel))
+    if is_covered[column] and not surface.spots[pixel].is_reserved { pixels.push(u32(pixel)) }
   }
 
   pixels

@@ -136,21 +136,39 @@ fn Brush.pour_row(self, start: Int, length: Int) -> List<Cell> {
   cells
 }
 
+// A pixel this far from the shape gets no pigment, even if the edge wanders both across and down.
+fn Brush.margin(self) -> F64 { F64(@wash.softness) + 1.5 * wander + fray + 0.5 }
+
+fn Brush.pour_near_shape(self, row: Int) -> List<Cell> {
+  claim avoids_reserves(result, @surface) and is_in_order(result)
+  claim every cell in result {
+    row * @surface.paper.width <= cell.pixel < (row + 1) * @surface.paper.width
+  }
+
+  width = @surface.paper.width
+  var cells = List<Cell>(), done = 0
+  for run in @wash.shape.runs_near(F64(row) + 0.5, @margin()) {
+    invariant 0 <= done <= width and is_in_order(cells)
+    invariant every cell in cells { row * width <= cell.pixel < row * width + done }
+
+    start = run.start.clamp(done, width)
+    done = run.end.clamp(start, width)
+    cells.extend(@pour_row(row * width + start, done - start))
+  }
+
+  cells
+}
+
 pub fn pour(wash: Wash, surface: Surface, pattern: Int) -> List<Cell> {
   claim avoids_reserves(result, surface)
   claim is_in_order(result)
 
   brush = Brush { wash, surface, pattern }
   paper = surface.paper
-  bounds = wash.shape.bounds.widened(F64(wash.softness) + wander + fray + 1)
-  left = bounds.low.x.to_int_clamped(0, paper.width)
-  right = bounds.high.x.ceil().to_int_clamped(left, paper.width)
+  bounds = wash.shape.bounds.widened(brush.margin())
   top = bounds.low.y.to_int_clamped(0, paper.height)
   bottom = bounds.high.y.ceil().to_int_clamped(top, paper.height)
-  rows = parallel.filled_by(
-    bottom - top,
-    row => brush.pour_row((top + row) * paper.width + left, right - left),
-  )
+  rows = parallel.filled_by(bottom - top, row => brush.pour_near_shape(top + row))
 
   var cells = List<Cell>()
   for at, row in rows {

@@ -149,3 +149,18 @@ test "any graded wash runs between its two strengths over the height of its own 
     expect strength.is_near(F64(strengths.0) + range * down, range.abs() * 0.1 / (bottom - top))
   }
 }
+
+test "no pixel is left out of a wash that leans or bends" (
+  places: [(Place, Place); 4],
+  width: Length,
+  pattern: Pattern,
+) {
+  points = places.map(((x, y)) => "{2 * x - 10},{2 * y - 10}").join(" ")
+  study = reading.read_sheet("""
+    paper 60 60 white
+    paint ink over-white navy over-black black
+    wash ink 100 {each("", "soft 1", "soft 7")} {each("polygon", "blob", "stroke {width}")} {points}
+    """)
+  (wash, surface) = (washes_in(study)[0], Surface(study))
+  expect pour(wash, surface, pattern) == Brush { wash, surface, pattern }.pour_row(0, 60 * 60)
+}

@@ -12,6 +12,9 @@ pub type Waypoints = List<Point> where it.size >= 2
 // The smallest upright rectangle around a shape. A graded wash runs from its top to its bottom.
 pub data Bounds { low: Point, high: Point }
 
+// A stretch of a row, from one column up to another. It may go past the paper's sides.
+pub data Run { start: Int, end: Int }
+
 data Ellipse { center: Point, radii: Point }
 
 type Form = ellipse(Ellipse) | outline(Trail) | stroke(Trail)
@@ -32,6 +35,12 @@ pub fn Bounds.joined(self, other: Bounds) -> Bounds {
 
 pub fn Bounds.distance_to(self, point: Point) -> F64 {
   (point - point.max(@low).min(@high)).length()
+}
+
+fn column_of(x: F64) -> Int { x.floor().to_int() else panic("lengths are finite") }
+
+pub fn Run.around(left: F64, right: F64) -> Run {
+  Run { start: column_of(left), end: column_of(right) + 1 }
 }
 
 fn bounds_around(dabs: [Dab]) -> Bounds {
@@ -147,6 +156,76 @@ pub fn Shape.depth(self, point: Point, reach: F64 = F64.infinity()) -> F64 {
   }
 }
 
-pub fn Shape.covers(self, point: Point) -> Bool {
+// The parts of the level line at `y` that may be in the shape or within the margin of it, from left
+// to right. Work on a shape goes by these, since a thin one that leans has little of its bounds.
+pub fn Shape.runs_near(self, y: F64, margin: F64) -> List<Run> {
+  Bounds { low, high } = @bounds.widened(margin)
+  if not (low.y <= y <= high.y) { return [] }
+
+  (:outline(trail) | :stroke(trail)) = @form else return [Run.around(low.x, high.x)]
+  var found = List<Run>(), runs = List<Run>()
+  trail.add_runs(y, margin, edit found)
+  found.sort_by_int(run => run.start)
+  for run in found {
+    // No side of an outline passes between two runs, so that gap is all inside it or all outside.
+    if edit runs.last() is some(last)
+        and (run.start <= last.end
+          or (@form is :outline(_) and trail.has_odd_crossings(vec2(F64(last.end) + 0.5, y)))) {
+      last.end = max(last.end, run.end)
+    } else {
+      runs.push(run)
+    }
+  }
+
+  runs
+}
+
+fn Shape.holds(self, point: Point) -> Bool {
   @bounds.contains(point) and @depth(point, reach: 1) >= 0
+}
+
+// Whether the point is in the shape or on its edge. The runs never change the answer, but only
+// tests show that. They're part of this definition so that `mark` can be proved to agree with it.
+pub fn Shape.covers(self, point: Point) -> Bool {
+  column = column_of(point.x)
+  @runs_near(point.y, 0).any(run => run.start <= column < run.end) and @holds(point)
+}
+
+pub fn pixel_center(column: Int, row: Int) -> Point { vec2(F64(column) + 0.5, F64(row) + 0.5) }
+
+// Marks the pixels of a row whose centers the shape covers, and leaves the rest as they were.
+pub fn Shape.mark(self, row: Int, edit marks: [Bool]) {
+  claim every column, is_marked in marks {
+    is_marked == ((old marks)[column] or @covers(pixel_center(column, row)))
+  }
+
+  prove every column in 0..marks.size { column_of(F64(column) + 0.5) == column } by {
+    center_is_in_column(column)
+  }
+
+  runs = @runs_near(F64(row) + 0.5, 0)
+  for at, run in runs {
+    invariant every other, is_marked in marks {
+      is_marked
+        == ((old marks)[other]
+          or (runs[..at].any(done => done.start <= other < done.end)
+            and @holds(pixel_center(other, row))))
+    }
+
+    spec before = marks
+    for column in max(run.start, 0)..min(run.end, marks.size) {
+      invariant every other, is_marked in marks {
+        is_marked
+          == (before[other]
+            or (run.start <= other < min(column, run.end) and @holds(pixel_center(other, row))))
+      }
+
+      if @holds(pixel_center(column, row)) { marks[column] = true }
+    }
+  }
+}
+
+proof fn center_is_in_column(column: Int) {
+  require 0 <= column < 1 << 48
+  claim column_of(F64(column) + 0.5) == column
 }

@@ -279,3 +279,55 @@ test "a shape keeps every one of its points, however many there are" {
   expect_no_detours(blob(points).path(), closed)
   expect_no_detours(stroke(9, points).path(), points)
 }
+
+fn shapes_through(places: [(i8, i8)], width: Width) -> List<Shape> {
+  points: Corners = places.map(place => point_at(place) / 2)
+  [
+    polygon(points),
+    blob(points),
+    stroke(F64(width * width), points),
+    ellipse(points[0], vec2(30, 4)),
+  ]
+}
+
+test "a shape's runs are in order, and hold every point within the margin of it" (
+  places: [(i8, i8); 6],
+  width: Width,
+  row: i8,
+  margin: Place,
+) {
+  y = F64(row / 2) + each(0.0, 0.5)
+  for shape in shapes_through(places[..each(3, 6)], width) {
+    runs = shape.runs_near(y, F64(margin))
+    for at in 1..runs.size { expect runs[at - 1].end < runs[at].start }
+    for column in -200..200 {
+      if shape.depth(vec2(F64(column) + 0.5, y)) > 1e-9 - F64(margin) {
+        expect runs.any(run => run.start <= column < run.end)
+      }
+    }
+  }
+}
+
+test "the pixels that a shape marks are just those whose centers aren't outside it" (
+  places: [(i8, i8); 6],
+  width: Width,
+  row: i8,
+) {
+  for shape in shapes_through(places[..each(3, 6)], width) {
+    var marks = List.filled(70, false)
+    shape.mark(row / 2, edit marks)
+    expect marks == List.filled_by(70, column => shape.depth(pixel_center(column, row / 2)) >= 0)
+  }
+}
+
+test "a thin stroke's runs hold few more pixels than it does, however it leans or bends" (
+  places: [(i8, i8); 3],
+) {
+  mark = stroke(3, places[..each(2, 3)].map(place => point_at(place) * 10))
+  path = mark.path()
+  length = List.filled_by(path.size - 1, at => (path[at + 1] - path[at]).length()).sum()
+  visited = List
+    .filled_by(4000, row => mark.runs_near(F64(row) - 1999.5, 0))
+    .sum(runs => runs.sum(run => run.end - run.start))
+  expect F64(visited) < 8 * (length + 3)
+}

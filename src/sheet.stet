@@ -1,6 +1,5 @@
 // What the painter writes down: her paper, her paints, and what she wants to try with them.
 import colors { Color }
-import vectors { vec2 }
 import ./pigment
 import ./shapes { Point, Shape }
 
@@ -69,7 +68,7 @@ pub fn Paint.pigment(self) -> pigment.Pigment { pigment.Pigment(@over_white, @ov
 pub fn Paper.pixel_count(self) -> Int { @width * @height }
 
 pub fn Paper.center_of(self, pixel: Int) -> Point {
-  vec2(F64(pixel % @width) + 0.5, F64(pixel / @width) + 0.5)
+  shapes.pixel_center(pixel % @width, pixel / @width)
 }
 
 pub spec fn Sheet.is_reserved(self, pixel: Int) -> Bool {

@@ -3,7 +3,7 @@ import parallel
 import shading
 import vectors { vec2 }
 import ./sheet { Paper, Sheet }
-import ./shapes { Point, Shape }
+import ./shapes { Point, Shape, pixel_center }
 
 // Farther than this from an edge, a wash doesn't feel it.
 pub const edge_reach = 24.0
@@ -31,53 +31,32 @@ fn hollow_at(point: Point, paper: Paper) -> F64 {
   bumps.tanh()
 }
 
-// Whether a reserve comes within an edge's reach of the level line at `y`.
-fn is_near(reserve: Shape, y: F64) -> Bool {
-  (top, bottom) = (reserve.bounds.low.y, reserve.bounds.high.y)
-  top <= y <= bottom or min((top - y).abs(), (bottom - y).abs()) <= edge_reach
-}
-
-// The reserves that matter to a row of pixels. None that covers a pixel in it is left out.
-fn reserves_near(row: Int, reserves: [Shape]) -> List<read Shape> {
-  claim every x: F64 {
-    result.any(reserve => reserve.covers(vec2(x, F64(row) + 0.5)))
-      == reserves.any(reserve => reserve.covers(vec2(x, F64(row) + 0.5)))
+// Whether each pixel of a row is reserved.
+fn reserved_in(row: Int, sheet: Sheet) -> List<Bool> {
+  claim result.size == sheet.paper.width
+  claim every column, is_reserved in result {
+    is_reserved == sheet.reserves.any(reserve => reserve.covers(pixel_center(column, row)))
   }
 
-  y = F64(row) + 0.5
-  var near = List<read Shape>()
-  for at, reserve in reserves {
-    invariant every x: F64 {
-      near.any(kept => kept.covers(vec2(x, y)))
-        == reserves[..at].any(seen => seen.covers(vec2(x, y)))
-    }
-
-    if is_near(reserve, y) { near.push(reserve) }
-  }
-
-  near
+  var marks = List.filled(sheet.paper.width, false)
+  for reserve in sheet.reserves { reserve.mark(row, edit marks) }
+  marks
 }
 
-fn clearance_at(point: Point, reserves: [read Shape]) -> F64 {
-  var clearance = edge_reach
-  for reserve in reserves {
-    if reserve.bounds.widened(edge_reach).contains(point) {
-      clearance = min(clearance, -reserve.depth(point, edge_reach))
+fn clearances_in(row: Int, sheet: Sheet) -> List<F32> {
+  var clearances = List.filled(sheet.paper.width, F32(edge_reach))
+  for reserve in sheet.reserves {
+    for run in reserve.runs_near(F64(row) + 0.5, edge_reach) {
+      for column in max(run.start, 0)..min(run.end, clearances.size) {
+        edit nearest = clearances[column]
+        if nearest > 0 {
+          nearest = F32(-reserve.depth(pixel_center(column, row), F64(nearest)))
+        }
+      }
     }
   }
 
-  clearance
-}
-
-fn spot_at(pixel: Int, paper: Paper, reserves: [read Shape]) -> Spot {
-  claim result.is_reserved == reserves.any(reserve => reserve.covers(paper.center_of(pixel)))
-
-  center = paper.center_of(pixel)
-  Spot {
-    is_reserved: reserves.any(reserve => reserve.covers(center)),
-    hollow: F32(hollow_at(center, paper)),
-    clearance: F32(clearance_at(center, reserves)),
-  }
+  clearances
 }
 
 pub fn Surface.new(sheet: Sheet) -> Surface {
@@ -85,10 +64,16 @@ pub fn Surface.new(sheet: Sheet) -> Surface {
   claim every pixel, spot in result.spots { spot.is_reserved == sheet.is_reserved(pixel) }
 
   paper = sheet.paper
-  by_row = List.filled_by(paper.height, row => reserves_near(row, sheet.reserves))
-  spots = parallel.filled_by(
-    paper.pixel_count(),
-    pixel => spot_at(pixel, paper, by_row[pixel / paper.width]),
-  )
+  reserved = parallel.filled_by(paper.height, row => reserved_in(row, sheet))
+  clearances = parallel.filled_by(paper.height, row => clearances_in(row, sheet))
+  spots = parallel.filled_by(paper.pixel_count(), pixel => {
+    (row, column) = (pixel / paper.width, pixel % paper.width)
+    Spot {
+      is_reserved: reserved[row][column],
+      hollow: F32(hollow_at(paper.center_of(pixel), paper)),
+      clearance: clearances[row][column],
+    }
+  })
+
   Surface { paper, spots }
 }

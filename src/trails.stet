@@ -1,7 +1,7 @@
 // A line of straight pieces, such as an outline or the path of a brush. It's split in halves again
 // and again, so that a point is only measured against the few pieces that could matter to it.
 import vectors { vec2 }
-import ./shapes { Bounds, Point }
+import ./shapes { Bounds, Point, Run }
 
 // One place where the brush touches the paper. Along an outline, the radius is 0.
 pub data Dab { center: Point, radius: F64 }
@@ -26,6 +26,25 @@ fn Frame.new(dabs: [Dab], along: Point) -> Frame {
 }
 
 fn Frame.size(self) -> Point { @bounds.high - @bounds.low }
+
+// The least and the most x for which `slope * x` is from low to high. If there's none, they cross.
+fn solved(low: F64, high: F64, slope: F64) -> (F64, F64) {
+  if slope > 0 { return (low / slope, high / slope) }
+  if slope < 0 { return (high / slope, low / slope) }
+
+  most = if low <= 0 <= high { F64.infinity() } else { -F64.infinity() }
+  (-most, most)
+}
+
+// Where the level line at `y` goes through the frame, once that's widened by the margin.
+fn Frame.run_at(self, y: F64, margin: F64) -> Run? {
+  Bounds { low, high } = @bounds.widened(margin)
+  (origin, step) = (turned(vec2(0, y), @along), turned(vec2(1, 0), @along))
+  lengthwise = solved(low.x - origin.x, high.x - origin.x, step.x)
+  crosswise = solved(low.y - origin.y, high.y - origin.y, step.y)
+  (left, right) = (max(lengthwise.0, crosswise.0), min(lengthwise.1, crosswise.1))
+  if left <= right { Run.around(left, right) } else { none }
+}
 
 fn smaller(one: Frame, other: Frame) -> Frame {
   if one.size().x * one.size().y <= other.size().x * other.size().y { one } else { other }
@@ -103,4 +122,18 @@ pub fn Trail.has_odd_crossings(self, point: Point) -> Bool {
   (start, end) = @ends
   (start.y > point.y) != (end.y > point.y)
     and start.x + (point.y - start.y) / (end.y - start.y) * (end.x - start.x) > point.x
+}
+
+// Adds runs, in no order, that hold every place at `y` that's within the margin of the dabs' mark.
+pub fn Trail.add_runs(self, y: F64, margin: F64, edit runs: List<Run>) {
+  reach = @widest + margin
+  run = @frame.run_at(y, reach) else return
+
+  // The halves of a frame that's already narrow wouldn't leave out much more.
+  if @parts is :halves(first, second) and min(@frame.size().x, @frame.size().y) > reach + 1 {
+    first.add_runs(y, margin, edit runs)
+    second.add_runs(y, margin, edit runs)
+  } else {
+    runs.push(run)
+  }
 }
