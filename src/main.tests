@@ -812,3 +812,19 @@ test "a graded stroke fades to nothing at its tips" with scenarios {
       """,
   )
 }
+
+test "a reserve that's too thin to leave anything bare draws no line" with scenarios {
+  expect_recipes(
+    """
+      paper 200 40 white
+      paint lapis over-white #2440a8 over-black #0a1238
+      wash lapis 50 circle 0,0 999
+      reserve rectangle 10,20 190,20
+      target line #6482cf over rectangle 10,19 190,21
+      """,
+    """
+      line #6482cf over #6482cf
+        leave as it is: #6482cf misses by 0.0 (exact)
+      """,
+  )
+}

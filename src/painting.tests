@@ -414,3 +414,17 @@ test "a canvas shows each pixel as it would be saved so far" {
   canvas.lay(washes_in(study)[1])
   expect canvas.painting().pixels == paint(study).pixels
 }
+
+test "a sliver of a reserve has a rim along its bare half, and no line along the other" {
+  wash = "wash lapis 50 circle 0,0 999"
+  plain = painted("200 40 white", wash)
+  picture = painted("200 40 white", "{wash}\nreserve polygon 10,20 190,20 190,21")
+  for x in 0..200 {
+    expect (picture.at(x, 20) == white) == (100 <= x < 190)
+    for y in [19, 20, 21] {
+      darkening = Int(plain.at(x, y).red()) - Int(picture.at(x, y).red())
+      if x < 90 { expect darkening <= 2 }
+      if 100 <= x < 190 and y != 20 { expect darkening > 25 }
+    }
+  }
+}
