@@ -164,3 +164,62 @@ test "no pixel is left out of a wash that leans or bends" (
   (wash, surface) = (washes_in(study)[0], Surface(study))
   expect pour(wash, surface, pattern) == Brush { wash, surface, pattern }.pour_row(0, 60 * 60)
 }
+
+type Aside = Int where -20 <= it <= 80
+type Thickness = Int where 0 <= it <= 2
+
+// These are often too thin to hold a pixel's center, in all or in part, or are off the paper.
+type Sliver =
+  | rectangle((Aside, Aside), Aside, Thickness)
+  | outline((Aside, Aside), (Aside, Aside), Thickness, Bool)
+  | ellipse((Aside, Aside), Length)
+  | stroke((Aside, Aside), (Aside, Aside))
+
+fn Sliver.text(self) -> Text {
+  match self {
+    :rectangle((x, y), right, thickness) => "rectangle {x},{y} {right},{y + thickness}"
+    :outline((x1, y1), (x2, y2), thickness, is_smooth) =>
+      "{if is_smooth { "blob" } else { "polygon" }} {x1},{y1} {x2},{y2} {x2},{y2 + thickness}"
+    :ellipse((x, y), across) => "ellipse {x},{y} {across} 1"
+    :stroke((x1, y1), (x2, y2)) => "stroke 1 {x1},{y1} {x2},{y2}"
+  }
+}
+
+// The cell of each pixel, under a wash that covers the paper. It's none where that's left bare.
+fn flooded(slivers: [Sliver], is_soft: Bool = false) -> List<Cell?> {
+  study = reading.read_sheet("""
+    paper 60 40 white
+    paint ink over-white navy over-black black
+    wash ink 50 {if is_soft { "soft 9" } else { "" }} circle 0,0 999
+    {slivers.map(sliver => "reserve {sliver.text()}").join("\n")}
+    """)
+  var cells: List<Cell?> = List.filled(60 * 40, none)
+  for cell in pour(washes_in(study)[0], Surface(study), 0) { cells[cell.pixel] = cell }
+  cells
+}
+
+test "reserves dry a rim beside each bare pixel, and none where nothing near is bare" (
+  slivers: [Sliver; 2],
+  is_soft: Bool,
+) {
+  (cells, plain) = (flooded(slivers, is_soft), flooded([], is_soft))
+  bare = List.filled_by(cells.size, pixel => pixel).filter(pixel => cells[pixel] is none)
+  for pixel, found in cells {
+    (some(cell), some(even)) = (found, plain[pixel]) else continue
+    gap = bare
+        .map(other => vec2(F64(other % 60 - pixel % 60), F64(other / 60 - pixel / 60)).length())
+        .min()
+      else F64.infinity()
+    if gap == 1 { expect F64(cell.pull) > 1.5 * F64(even.pull) }
+    if gap >= 7 { expect cell.grains == even.grains and cell.pull <= even.pull }
+
+    // By here, the paler band behind a rim has ended too.
+    if gap >= 26 { expect cell == even }
+  }
+}
+
+test "a reserve that leaves no pixel bare changes nothing, even among others" (
+  slivers: [Sliver; 4],
+) {
+  expect flooded(slivers) == flooded(slivers.filter(sliver => flooded([sliver]).has(none)))
+}
