@@ -15,6 +15,7 @@
 12. Nothing that I wrote is missing from the plan.
 13. A run never destroys a plan that I wrote or edited.
 14. A graded wash runs between its two strengths over the height of its own shape, whatever the shape.
+15. No reserve leaves a rim where nothing near it is bare.
 
 ## Other rules
 - She owns every paint that she lists, unless she marks it `unowned`.
@@ -25,6 +26,7 @@
 - Bare paper is one flat color. Its texture shows only through pigment.
 - The same sheet always gives the same pictures. Inserting a wash changes how the later ones wander and pool, and so does each wash that a glaze lays.
 - A wash dries with a rim around a reserve, even if it's soft, and with none where it runs off the paper.
+- A reserve's rim follows its exact edge, but only within 2 pixels of a bare pixel's center. Beyond that it rounds off, as at the tip of a very sharp corner. Only the paper's own pixels can be bare, so a reserve that's just off the paper has no rim.
 - A stroke has its full width halfway along its length, and a fifth of that at each end. A reserved stroke is widened to 1.5 pixels wherever it would be narrower, so every pixel that its middle line crosses is bare. No other shape is widened.
 - In a blob or a stroke, a point that's written twice running counts once. So does a blob's first point, if it's written again at the end.
 - Where an outline crosses itself, a part that it encloses twice is outside it.

@@ -8,10 +8,17 @@ import ./shapes { Point, Shape, pixel_center }
 // Farther than this from an edge, a wash doesn't feel it.
 pub const edge_reach = 24.0
 
+// A reserve's edge only counts this far from the center of a pixel that's really bare. That keeps
+// the whole rim of a sharp corner, such as a sail's, and none of a part that's too thin to show.
+const overhang = 2.0
+
+// A bare pixel that's farther off than this makes no difference.
+const bare_reach = edge_reach + overhang
+
 pub data Spot {
   is_reserved: Bool,
   hollow: F32,     // From -1 on top of a bump to 1 at the bottom of a hollow.
-  clearance: F32,  // The distance to the nearest reserve, up to `edge_reach`.
+  clearance: F32,  // The distance to the edge of reserved paper, up to `edge_reach`.
 }
 
 pub data Surface { paper: Paper, spots: List<Spot> } where spots.size == paper.pixel_count()
@@ -43,9 +50,44 @@ fn reserved_in(row: Int, sheet: Sheet) -> List<Bool> {
   marks
 }
 
-fn clearances_in(row: Int, sheet: Sheet) -> List<F32> {
-  var clearances = List.filled(sheet.paper.width, F32(edge_reach))
-  for reserve in sheet.reserves {
+fn leaves_any_bare(reserve: Shape, paper: Paper) -> Bool {
+  top = reserve.bounds.low.y.to_int_clamped(0, paper.height)
+  var marks = List.filled(paper.width, false)
+  for row in top..reserve.bounds.high.y.ceil().to_int_clamped(top, paper.height) {
+    reserve.mark(row, edit marks)
+    if marks.has(true) { return true }
+  }
+
+  false
+}
+
+// How far each pixel of a row is from the nearest one in that row that's bare, up to `bare_reach`.
+fn gaps_along(is_bare: [Bool]) -> List<F32> {
+  var gaps = is_bare.map(bare => if bare { F32(0) } else { F32(bare_reach) })
+  for at in 1..gaps.size { gaps[at] = min(gaps[at], gaps[at - 1] + 1) }
+  for at in reverse 1..gaps.size { gaps[at - 1] = min(gaps[at - 1], gaps[at] + 1) }
+  gaps
+}
+
+// How far a pixel is from the nearest bare one, up to `bare_reach`, given the gaps along each row.
+fn distance_to_bare(column: Int, row: Int, gaps: [List<F32>]) -> F64 {
+  var squared = F64(gaps[row][column]).powi(2), down = 1
+  while F64(down * down) < squared {
+    for other in [row - down, row + down] {
+      if gaps.get(other) is some(along) {
+        squared = min(squared, F64(along[column]).powi(2) + F64(down * down))
+      }
+    }
+
+    down += 1
+  }
+
+  squared.sqrt()
+}
+
+fn clearances_in(row: Int, reserves: [Shape], gaps: [List<F32>]) -> List<F32> {
+  var clearances = List.filled(gaps[row].size, F32(edge_reach))
+  for reserve in reserves {
     for run in reserve.runs_near(F64(row) + 0.5, edge_reach) {
       for column in max(run.start, 0)..min(run.end, clearances.size) {
         edit nearest = clearances[column]
@@ -53,6 +95,12 @@ fn clearances_in(row: Int, sheet: Sheet) -> List<F32> {
           nearest = F32(-reserve.depth(pixel_center(column, row), F64(nearest)))
         }
       }
+    }
+  }
+
+  for column, edit clearance in clearances {
+    if F64(clearance) < edge_reach {
+      clearance = max(clearance, F32(distance_to_bare(column, row, gaps) - overhang))
     }
   }
 
@@ -65,7 +113,11 @@ pub fn Surface.new(sheet: Sheet) -> Surface {
 
   paper = sheet.paper
   reserved = parallel.filled_by(paper.height, row => reserved_in(row, sheet))
-  clearances = parallel.filled_by(paper.height, row => clearances_in(row, sheet))
+  gaps = parallel.map(reserved, marks => gaps_along(marks))
+
+  // A reserve that leaves nothing bare mustn't even widen the rim of another that's close by.
+  showing = parallel.filter(sheet.reserves, reserve => leaves_any_bare(reserve, paper))
+  clearances = parallel.filled_by(paper.height, row => clearances_in(row, showing, gaps))
   spots = parallel.filled_by(paper.pixel_count(), pixel => {
     (row, column) = (pixel / paper.width, pixel % paper.width)
     Spot {

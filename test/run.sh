@@ -84,3 +84,7 @@ done
 cmp first.txt second.txt
 cmp first/painting.ppm second/painting.ppm
 cmp first/swatches.svg second/swatches.svg
+
+# The example's painting is pinned, byte for byte. It has sharp and thin reserves, with whole rims.
+"$PROGRAM" "$(dirname "$0")/../examples/evening.txt" evening > /dev/null
+[ "$(cksum < evening/painting.ppm)" = '3226026372 2508016' ]
