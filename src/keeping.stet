@@ -13,14 +13,14 @@ pub table NotOurs.message(self) -> Str {
   :record => ".last-plan isn't a run's record of its plan: move it, or give another folder"
 }
 
-pub fn record_of(plan: [u8]) -> List<u8> {
-  claim result == heading.bytes + plan
-
-  concat([heading, plan])
-}
+pub fn record_of(plan: [u8]) -> List<u8> { concat([heading, plan]) }
 
 // Returns none if the file is missing. A pipe is refused, since reading it could wait forever.
 fn contents_of(path: Path) -> List<u8>? {
+  claim if succeeds {
+    if result is some(held) { io.read(path) returned held } else { io.stat(path) returned none }
+  }
+
   stat = try io.stat(path)
   if stat.kind is not :file | :folder { fail io.error(path, :not_file) }
   io.read(path)

@@ -63,7 +63,9 @@ fn run(sheet_path: Path, folder: Path) {
   // claim above keeps it.
   claim before io.save(_, _, _) {
     io.is_same_file(sheet_path, plan_in(folder)) returned true
-      or keeping.check_replaceable(plan_in(folder)) returned _
+      or any keeping.check_replaceable(path, _, checked) returned _ {
+        path == plan_in(folder) and any planning.plan returned made { checked == made.bytes }
+      }
   }
 
   // A run that succeeds has saved and printed what the other claims are about, from that sheet.
