@@ -1,11 +1,11 @@
 import math { tau }
 import vectors { vec2 }
-import ./helpers { washes_in }
+import ./helpers { lapis, lapis_over_black, lapis_over_white, washes_in }
 import ./previewing
 import ./reading
 
 const paints = """
-  paint lapis over-white #2846aa over-black #080e32
+  {lapis}
   paint chalk over-white #ffffff over-black #e0e0e0
   """
 
@@ -36,15 +36,15 @@ fn Painting.average(self) -> Color {
 
 test "a wash at full strength looks as its paint was recorded" {
   wash = "wash lapis 100 rectangle -99,-99 99,99"
-  expect painted("9 7 white", wash).average() == colors.rgb(0x28, 0x46, 0xaa)
-  expect painted("9 7 black", wash).average() == colors.rgb(0x08, 0x0e, 0x32)
+  expect painted("9 7 white", wash).average() == lapis_over_white
+  expect painted("9 7 black", wash).average() == lapis_over_black
 }
 
 // How much darker a wash's red is in the paper's hollows than on its bumps.
 fn speckle(granulation: Int) -> Int {
   sheet = reading.read_sheet("""
     paper 60 60 white
-    paint lapis over-white #2846aa over-black #080e32 granulation {granulation}
+    {lapis} granulation {granulation}
     wash lapis 30 rectangle -99,-99 199,199
     """)
   var hollows = List<Int>(), bumps = List<Int>()
@@ -74,10 +74,10 @@ test "clear water, and a wash that misses the paper, change nothing" {
 }
 
 test "a later wash lies on top of an earlier one" {
-  lapis = "wash lapis 100 rectangle -99,-99 99,99\n"
-  chalk = "wash chalk 100 rectangle -99,-99 99,99\n"
-  expect painted("1 1 white", lapis + chalk).at(0, 0).red() >= 0xe0
-  expect painted("1 1 white", chalk + lapis).at(0, 0) == colors.rgb(0x28, 0x46, 0xaa)
+  blue = "wash lapis 100 rectangle -99,-99 99,99\n"
+  chalky = "wash chalk 100 rectangle -99,-99 99,99\n"
+  expect painted("1 1 white", blue + chalky).at(0, 0).red() >= 0xe0
+  expect painted("1 1 white", chalky + blue).at(0, 0) == lapis_over_white
 }
 
 test "exactly the reserved pixels stay paper, wherever the reserve is listed" (
@@ -354,15 +354,6 @@ test "a wider reserved stroke is bare at its tips too" {
   }
 }
 
-// One wash of the owner's lapis on square white paper, which other entries can follow.
-fn lapis_study(side: Int, wash: Str) -> Painting {
-  paint(reading.read_sheet("""
-    paper {side} {side} white
-    paint lapis over-white #2440a8 over-black #0a1238
-    wash lapis {wash}
-    """))
-}
-
 fn Painting.distance_from_middle(self, pixel: Int) -> F64 {
   (@paper.center_of(pixel) - vec2(F64(@paper.width), F64(@paper.height)) / 2).length()
 }
@@ -374,7 +365,8 @@ test "all of a traced reserve stays bare" {
     "{(300 + 280 * angle.cos()).round()},{(300 + 280 * angle.sin()).round()}"
   })
 
-  picture = lapis_study(600, "50 circle 0,0 999\nreserve blob {points.join(" ")}")
+  picture =
+    painted("600 600 white", "wash lapis 50 circle 0,0 999\nreserve blob {points.join(" ")}")
   for pixel, color in picture.pixels {
     distance = picture.distance_from_middle(pixel)
     if distance <= 278 { expect color == white }
@@ -384,7 +376,7 @@ test "all of a traced reserve stays bare" {
 
 test "a wide soft wash fades over its whole width, and then ends" {
   set_time_limit(120s)
-  picture = lapis_study(600, "50 soft 120 circle 300,300 150")
+  picture = painted("600 600 white", "wash lapis 50 soft 120 circle 300,300 150")
   expect picture.at(300, 115) != white
   for pixel, color in picture.pixels {
     if picture.distance_from_middle(pixel) > 275 { expect color == white }
@@ -392,7 +384,7 @@ test "a wide soft wash fades over its whole width, and then ends" {
 }
 
 test "a soft wash can be graded" {
-  picture = lapis_study(300, "80 to 0 soft 20 rectangle 50,50 250,250")
+  picture = painted("300 300 white", "wash lapis 80 to 0 soft 20 rectangle 50,50 250,250")
   reds = [80, 220].map(
     y => picture.pixels[300 * y + 100..300 * y + 200].sum(color => F64(color.red())) / 100
   )

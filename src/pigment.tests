@@ -1,3 +1,5 @@
+import ./helpers { lapis_over_black, lapis_over_white }
+
 fn gray(level: Int) -> Color { colors.rgb(u8(level), u8(level), u8(level)) }
 
 fn look(paint: Pigment, thickness: F64, ground: Color) -> Color {
@@ -15,9 +17,9 @@ test "every possible paint looks as it was recorded, over white and over black" 
 }
 
 test "red, green and blue are kept apart" {
-  lapis = Pigment(colors.rgb(40, 70, 170), colors.rgb(8, 14, 50))
-  expect look(lapis, 1, gray(255)) == colors.rgb(40, 70, 170)
-  expect look(lapis, 1, gray(0)) == colors.rgb(8, 14, 50)
+  lapis = Pigment(lapis_over_white, lapis_over_black)
+  expect look(lapis, 1, gray(255)) == lapis_over_white
+  expect look(lapis, 1, gray(0)) == lapis_over_black
 }
 
 test "a paint that's lighter over black in any channel is impossible" {

@@ -1,4 +1,4 @@
-import ./helpers { preview_of }
+import ./helpers { ink, lapis, madder, preview_of, sienna, weld }
 
 fn plan_of(text: Str) -> Text { plan(text, preview_of(text).suggestions) }
 
@@ -11,7 +11,7 @@ test "her lines are kept as she wrote them, and each ends with LF" {
 expect plan_of("paper 4 5 white\n\n\n") == "paper 4 5 white\n\n\n"
 
 // On this paper, `ink 14` is the only recipe for #909090.
-const inked = "paper 8 8 white\npaint ink over-white #101010 over-black #101010\n"
+const inked = "paper 8 8 white\n{ink}\n"
 
 fn expect_plan(sheet: Str, expected: Str) {
   expect plan_of(sheet) == expected
@@ -45,15 +45,15 @@ test "paints move up in the order that they're listed, to the first glaze that l
       glaze plum #5a3a70 circle 4,4 9
       // Reds.
        paint  madder over-white #c42a52 over-black #1e050b // from roots
-      paint weld over-white #f7cf27 over-black #3a3008
-      paint lapis over-white #2440a8 over-black #0a1238
+      {weld}
+      {lapis}
       """,
     """
       paper 8 8 #fbf7ec
       // glaze glare white circle 4,4 9
       // Dusk.
        paint  madder over-white #c42a52 over-black #1e050b // from roots
-      paint lapis over-white #2440a8 over-black #0a1238
+      {lapis}
       // glaze dusk #6b5b8a circle 4,4 9
       wash lapis 40 circle 4,4 9
       wash madder 27 circle 4,4 9
@@ -61,16 +61,16 @@ test "paints move up in the order that they're listed, to the first glaze that l
       wash madder 19 circle 4,4 9
       wash lapis 7 circle 4,4 9
       // Reds.
-      paint weld over-white #f7cf27 over-black #3a3008
+      {weld}
 
       """,
   )
 }
 
 test "a paint that a glaze lays twice moves once" {
-  (paper, sienna) = ("paper 8 8 #fbf7ec\n", "paint sienna over-white #a8481c over-black #2a1006\n")
+  paper = "paper 8 8 #fbf7ec\n"
   (glaze, wash) = ("glaze soot black circle 4,4 9\n", "wash sienna 100 circle 4,4 9\n")
-  expect_plan(paper + glaze + sienna, "{paper}{sienna}// {glaze}{wash}{wash}")
+  expect_plan("{paper}{glaze}{sienna}\n", "{paper}{sienna}\n// {glaze}{wash}{wash}")
 }
 
 table Indent | text: Str {
@@ -95,9 +95,9 @@ table Area | text: Str {
 
 // The paints are named for keywords, to see that the plan isn't confused by them.
 const palette: List<Text> = [
-  "paint soft over-white #2440a8 over-black #0a1238 granulation 60",
-  "paint  glaze over-white #c42a52 over-black #1e050b",
-  "paint to over-white #f7cf27 over-black #3a3008",
+  lapis.replace("lapis", "soft") + " granulation 60",
+  madder.replace("madder", " glaze"),
+  weld.replace("weld", "to"),
 ]
 
 type Entry = paint | wash(Area) | glaze([u8; 3], Area) | reserve | blank
@@ -124,7 +124,7 @@ fn sheet_lines(entries: [(Indent, Entry, Ending)]) -> List<Text> {
   lines + palette[listed..]
 }
 
-// She follows the ticket by hand, from the top, cutting out each paint that has to move up.
+// She writes the plan by hand, from the top, cutting out each paint that has to move up.
 fn plan_by_hand(lines: [Text], suggestions: [Suggestion]) -> Text {
   var below = copy lines, written = "", glaze_count = 0
   while not below.is_empty() {

@@ -1,13 +1,13 @@
 import colors { Color }
 import ./difference
-import ./helpers { preview_of }
+import ./helpers { cobalt, lapis, preview_of, weld }
 import ./pigment
 import ./report
 
 const palette = """
   paper 24 16 #fbf7ec
-  paint lapis over-white #2440a8 over-black #0a1238 granulation 60
-  paint weld over-white #f7cf27 over-black #3a3008
+  {lapis} granulation 60
+  {weld}
   """
 
 fn previewed(entries: Str) -> Preview { preview_of("{palette}\n{entries}") }
@@ -46,7 +46,7 @@ test "a stroke isn't widened for a passage, though the reserve that's taken from
 test "a glaze is a mistake if she owns no paint, or if a passage is best left as it is" {
   expect preview_of("""
     paper 1 1 white
-    paint cobalt over-white #1fa8d8 over-black #0b3448 unowned
+    {cobalt} unowned
     glaze a #1fa8d8 circle 0,0 9
     """) fails Mistake { line: 3, message: "no recipe: you own none of the sheet's paints" }
   number = each(2, 3)

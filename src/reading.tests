@@ -1,7 +1,7 @@
 import colors
-import ./helpers { washes_in }
+import ./helpers { lapis, lapis_over_black, lapis_over_white, washes_in }
 
-const start = "paper 30 20 #fdf8ee\npaint lapis over-white #2846aa over-black #080e32\n"
+const start = "paper 30 20 #fdf8ee\n{lapis}\n"
 
 // The message for a mistake on the third line, without the reminder of the line's form.
 fn complaint(line: Str) -> Text {
@@ -17,12 +17,7 @@ test "a sheet's entries are read in order" {
   sheet = read_sheet(start + "wash lapis 60 circle 5,-6 7\nwash lapis 0 rectangle 0,0 9,9")
   expect sheet.paper == Paper { width: 30, height: 20, color: colors.rgb(0xfd, 0xf8, 0xee) }
   expect sheet.paints == [
-    Paint {
-      name: "lapis",
-      over_white: colors.rgb(40, 70, 170),
-      over_black: colors.rgb(8, 14, 50),
-      line: 2,
-    },
+    Paint { name: "lapis", over_white: lapis_over_white, over_black: lapis_over_black, line: 2 },
   ]
   expect washes_in(sheet).map(wash => wash.strength) == [60, 0]
   expect washes_in(sheet)[0].shape.depth(vec2(5, -6)) == 7

@@ -1,13 +1,14 @@
 import codec
+import ./helpers { ink, lapis, madder, weld }
 import ./previewing
 import ./reading
 import ./sheet { Sheet }
 
 const palette = """
   paper 200 200 #fbf7ec
-  paint lapis over-white #2440a8 over-black #0a1238 granulation 60
-  paint madder over-white #c42a52 over-black #1e050b
-  paint weld over-white #f7cf27 over-black #3a3008
+  {lapis} granulation 60
+  {madder}
+  {weld}
   paint viridian over-white #108060 over-black #021a12 unowned
   """
 
@@ -40,7 +41,7 @@ test "a paint that she doesn't own is left out, though it would be perfect" {
 
 test "one paint is used once, twice or not at all, and with none there's no recipe" {
   (color, used) = each(("pink", 1), ("#900020", 2), ("white", 0))
-  start = "paper 1 1 white\ntarget a {color}\npaint madder over-white #c42a52 over-black #1e050b"
+  start = "paper 1 1 white\ntarget a {color}\n{madder}"
   expect suggest_for(reading.read_sheet(start))[0].recipes.map(names)
     == [List.filled(used, Text("madder"))]
   expect suggest_for(reading.read_sheet(start + " unowned"))[0].recipes.is_empty()
@@ -56,7 +57,7 @@ test "of equally close recipes, less paint wins, then one wash, then the paint l
   // A thick enough wash of either hides the paper, so many recipes are exact.
   study = reading.read_sheet("""
     paper 1 1 white
-    paint ink over-white #101010 over-black #101010
+    {ink}
     paint soot over-white #101010 over-black #101010
     target night #101010
     """)

@@ -1,5 +1,5 @@
 import ./difference
-import ./helpers { preview_of }
+import ./helpers { lapis, preview_of }
 import ./previewing
 import ./reading
 
@@ -65,7 +65,7 @@ test "following a printed recipe gives its printed color and miss" (
 ) {
   study = reading.read_sheet("""
     paper 1 1 rgb({paper[0]},{paper[1]},{paper[2]})
-    paint lapis over-white #2440a8 over-black #0a1238
+    {lapis}
     paint chalk over-white #fffff0 over-black #d0d0c0
     target wanted rgb({wanted[0]},{wanted[1]},{wanted[2]})
     """)

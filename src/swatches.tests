@@ -1,9 +1,9 @@
-import ./helpers { preview_of }
+import ./helpers { madder, preview_of, weld }
 
 const palette = """
   paper 1 1 #fbf7ec
-  paint madder over-white #c42a52 over-black #1e050b
-  paint weld over-white #f7cf27 over-black #3a3008
+  {madder}
+  {weld}
   """
 
 fn suggestions_for(entries: Str) -> List<Suggestion> {

@@ -5,6 +5,7 @@ import system
 import server/scenarios {
   CommandResult, main_host, read_file, read_file_bytes, remove_file, run_command, write_file,
 }
+import ../helpers { lapis, weld }
 import ../main { refusal, study, with_tool }
 
 const outputs: List<Text> = ["painting.ppm", "swatches.svg", "plan.txt", ".last-plan"]
@@ -97,8 +98,8 @@ test "a plan from an earlier run is replaced, even by a sheet with no glazes" wi
 test "a plan that she edited is kept, even after it has been run in its own folder" with scenarios {
   above = """
     paper 120 80 white
-    paint lapis over-white #2440a8 over-black #0a1238
-    paint weld over-white #f7cf27 over-black #3a3008
+    {lapis}
+    {weld}
     """
   moss = """
     moss #7a8f45

@@ -1,15 +1,16 @@
 // What a glaze prints and paints.
 import server/scenarios
+import ../helpers { cobalt, lapis, madder, malachite, sienna, weld }
 import ../main { expect_recipes, painting_of, with_tool }
 
 test "glazes save the same painting as their washes do when they're written out" with scenarios {
   set_time_limit(120s)
   glazed = """
     paper 240 160 #fbf7ec
-    paint lapis over-white #2440a8 over-black #0a1238 granulation 60
-    paint madder over-white #c42a52 over-black #1e050b granulation 10
-    paint weld over-white #f7cf27 over-black #3a3008 granulation 0
-    paint malachite over-white #2f9a78 over-black #124232 granulation 100
+    {lapis} granulation 60
+    {madder} granulation 10
+    {weld} granulation 0
+    {malachite} granulation 100
     wash weld 5 to 30 rectangle 10,10 230,150
     glaze hill #7a8f45 polygon 10,150 90,60 150,110 230,150
     glaze cloud #8a5570 recipe 2 soft 12 ellipse 130,70 70 30
@@ -30,10 +31,10 @@ test "glazes save the same painting as their washes do when they're written out"
     """
   by_hand = """
     paper 240 160 #fbf7ec
-    paint lapis over-white #2440a8 over-black #0a1238 granulation 60
-    paint madder over-white #c42a52 over-black #1e050b granulation 10
-    paint weld over-white #f7cf27 over-black #3a3008 granulation 0
-    paint malachite over-white #2f9a78 over-black #124232 granulation 100
+    {lapis} granulation 60
+    {madder} granulation 10
+    {weld} granulation 0
+    {malachite} granulation 100
     wash weld 5 to 30 rectangle 10,10 230,150
     wash lapis 34 polygon 10,150 90,60 150,110 230,150
     wash weld 35 polygon 10,150 90,60 150,110 230,150
@@ -59,8 +60,8 @@ test "a glaze that leaves a passage as it is paints nothing, and still says how 
     with scenarios {
   sheet = """
     paper 120 80 #fbf7ec
-    paint lapis over-white #2440a8 over-black #0a1238 granulation 60
-    paint madder over-white #c42a52 over-black #1e050b granulation 10
+    {lapis} granulation 60
+    {madder} granulation 10
     wash lapis 60 circle 0,0 999
     glaze mist #c8d4ec ellipse 60,40 40 20
     """
@@ -78,11 +79,11 @@ test "a glaze draws on the paints that she owns, wherever they're listed" with s
   expect_recipes(
     """
       paper 120 80 #fbf7ec
-      paint cobalt over-white #1fa8d8 over-black #0b3448 granulation 40 unowned
+      {cobalt} granulation 40 unowned
       wash cobalt 25 circle 0,0 999
       glaze reed #8fb070 circle 60,40 30
-      paint weld over-white #f7cf27 over-black #3a3008 granulation 0
-      paint sienna over-white #a8481c over-black #2a1006 granulation 50
+      {weld} granulation 0
+      {sienna} granulation 50
       """,
     """
       reed #8fb070 over #9adfe3

@@ -1,5 +1,6 @@
 // How a run reports a mistake in the sheet, and what it then leaves alone.
 import server/scenarios { main_host, read_file, read_file_bytes, run_command, write_file }
+import ../helpers { lapis, sienna }
 import ../main { no_pixels, refusal, study, with_tool }
 import ../previewing
 import ../reading
@@ -41,7 +42,7 @@ test "after a mistake, no plan is saved, and the last one is kept" with scenario
       "study.txt",
       """
         paper 120 80 #fbf7ec
-        paint lapis over-white #2440a8 over-black #0a1238 granulation 60
+        {lapis} granulation 60
         glaze sky #8899cc rectangle 10,10 110,70
         glaze lost #8899cc circle 500,500 9
         """,
@@ -99,7 +100,7 @@ test "the earlier of two empty passages is reported" with scenarios {
   expect_mistake(
     """
       paper 120 80 #fbf7ec
-      paint lapis over-white #2440a8 over-black #0a1238 granulation 60
+      {lapis} granulation 60
       target sky #8fa4d0
       target moon #e8e0b0 over circle 60,40 10
       glaze far #6b5b8a rectangle 200,0 300,80
@@ -113,7 +114,7 @@ test "a glaze whose recipe isn't listed is a mistake" with scenarios {
   expect_mistake(
     """
       paper 120 80 #fbf7ec
-      paint sienna over-white #a8481c over-black #2a1006 granulation 50
+      {sienna} granulation 50
       wash sienna 10 circle 0,0 999
       glaze roof #c07840 recipe 2 rectangle 20,20 100,60
       """,

@@ -1,5 +1,6 @@
 // The painting and the swatches that a run saves.
 import server/scenarios { CommandResult, read_file, read_file_bytes, run_command, write_file }
+import ../helpers { lapis }
 import ../main { expect_recipes, study, with_tool }
 
 test "the painting is saved in a new folder" with scenarios {
@@ -34,7 +35,7 @@ test "a graded stroke fades to nothing at its tips" with scenarios {
   expect_recipes(
     """
       paper 600 400 white
-      paint lapis over-white #2440a8 over-black #0a1238
+      {lapis}
       wash lapis 100 to 0 stroke 120 150,60 150,300
       wash lapis 100 to 0 stroke 80 340,250 450,100 560,250
       target tip #ffffff over rectangle 148,304 152,309
@@ -56,7 +57,7 @@ test "a reserve that's too thin to leave anything bare draws no line" with scena
   expect_recipes(
     """
       paper 200 40 white
-      paint lapis over-white #2440a8 over-black #0a1238
+      {lapis}
       wash lapis 50 circle 0,0 999
       reserve rectangle 10,20 190,20
       target line #6482cf over rectangle 10,19 190,21

@@ -1,5 +1,6 @@
 // What a saved plan holds. Whether it may be saved is in folders.tests.
 import server/scenarios { CommandResult, read_file, read_file_bytes, run_command }
+import ../helpers { lapis, madder, malachite, weld }
 import ../main { painting_of, with_tool }
 
 // The plan has to give the same painting, and be its own plan.
@@ -16,10 +17,10 @@ test "a plan has a glaze as a comment, and its washes under it" with scenarios {
   above = """
     // A hill at noon.
     paper 120 80 #fbf7ec
-    paint lapis over-white #2440a8 over-black #0a1238 granulation 60
-    paint madder over-white #c42a52 over-black #1e050b granulation 10
-    paint weld over-white #f7cf27 over-black #3a3008 granulation 0
-    paint malachite over-white #2f9a78 over-black #124232 granulation 100
+    {lapis} granulation 60
+    {madder} granulation 10
+    {weld} granulation 0
+    {malachite} granulation 100
 
     wash  weld 20 circle 0,0 999
     """
@@ -58,7 +59,7 @@ test "a plan has a glaze as a comment, and its washes under it" with scenarios {
 test "a plan has no wash for a passage that's left as it is" with scenarios {
   sheet = """
     paper 120 80 #fbf7ec
-    paint lapis over-white #2440a8 over-black #0a1238 granulation 60
+    {lapis} granulation 60
     wash lapis 60 circle 0,0 999
     glaze mist #c8d4ec ellipse 70,40 25 15
     target deep #3a55ad over ellipse 70,40 25 15
@@ -87,10 +88,10 @@ test "a plan lists a paint above the first glaze that lays it" with scenarios {
     () => expect_plan(
       """
         paper 120 80 #fbf7ec
-        paint lapis over-white #2440a8 over-black #0a1238 granulation 60
+        {lapis} granulation 60
         glaze dusk #6b5b8a rectangle 10,10 110,70  // the sky
         reserve circle 30,30 8
-        paint madder over-white #c42a52 over-black #1e050b granulation 10
+        {madder} granulation 10
         glaze plum #5a3a70 soft 6 ellipse 70,40 25 15
         target night #35305f over rectangle 10,10 110,70
 
@@ -115,8 +116,8 @@ test "a plan lists a paint above the first glaze that lays it" with scenarios {
         """,
       """
         paper 120 80 #fbf7ec
-        paint lapis over-white #2440a8 over-black #0a1238 granulation 60
-        paint madder over-white #c42a52 over-black #1e050b granulation 10
+        {lapis} granulation 60
+        {madder} granulation 10
         // glaze dusk #6b5b8a rectangle 10,10 110,70  // the sky
         wash lapis 40 rectangle 10,10 110,70
         wash madder 27 rectangle 10,10 110,70

@@ -1,5 +1,6 @@
 // The recipes that a run prints, for bare paper and for passages.
 import server/scenarios { CommandResult, read_file, run_command, write_file }
+import ../helpers { ink, lapis, madder, sienna, weld }
 import ../main { expect_recipes, with_tool }
 
 test "recipes are printed, and saved as swatches" with scenarios {
@@ -8,7 +9,7 @@ test "recipes are printed, and saved as swatches" with scenarios {
       "study.txt",
       """
         paper 1 1 white
-        paint lapis over-white #2846aa over-black #080e32 unowned
+        {lapis} unowned
         paint gum over-white white over-black black
         target soot black
         """,
@@ -25,9 +26,9 @@ test "one wash is enough for its own color, and none for the paper's" with scena
   expect_recipes(
     """
       paper 20 20 #fbf7ec
-      paint lapis over-white #2440a8 over-black #0a1238 granulation 60
-      paint madder over-white #c42a52 over-black #1e050b granulation 10
-      paint sienna over-white #a8481c over-black #2a1006 granulation 50
+      {lapis} granulation 60
+      {madder} granulation 10
+      {sienna} granulation 50
       target sky #8fa4d0
       target margin #fbf7ec
       target snow #ffffff
@@ -49,8 +50,8 @@ test "a paint is only laid twice where once won't do" with scenarios {
   expect_recipes(
     """
       paper 20 20 #fbf7ec
-      paint sienna over-white #a8481c over-black #2a1006 granulation 50
-      paint weld over-white #f7cf27 over-black #3a3008 granulation 0 unowned
+      {sienna} granulation 50
+      {weld} granulation 0 unowned
       target apricot #eea86c
       target soot #000000
       """,
@@ -67,7 +68,7 @@ test "the paper is left bare where the faintest wash would be too dark" with sce
   expect_recipes(
     """
       paper 20 20 #ffffff
-      paint ink over-white #101010 over-black #101010 granulation 0
+      {ink} granulation 0
       target glare #ffffff
       target mist #fafafa
       target pewter #909090
@@ -88,9 +89,9 @@ test "a passage's ground has just the washes above it, and a plain target's has 
   expect_recipes(
     """
       paper 120 80 #fbf7ec
-      paint lapis over-white #2440a8 over-black #0a1238 granulation 60
-      paint madder over-white #c42a52 over-black #1e050b granulation 10
-      paint weld over-white #f7cf27 over-black #3a3008 granulation 0
+      {lapis} granulation 60
+      {madder} granulation 10
+      {weld} granulation 0
       target before #6b5b8a over rectangle 20,20 100,60
       wash weld 20 circle 0,0 999
       target after #6b5b8a over rectangle 20,20 100,60
@@ -118,7 +119,7 @@ test "a ground is averaged as light, without what's reserved or off the paper" w
   expect_recipes(
     """
       paper 100 40 #ffffff
-      paint ink over-white #101010 over-black #101010 granulation 0
+      {ink} granulation 0
       wash ink 100 rectangle -50,-50 50,90
       target half #808080 over rectangle -20,10 100,30
       target moon #f0f0f0 over circle 25,20 14
