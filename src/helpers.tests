@@ -17,6 +17,11 @@ pub const lapis_over_black = colors.rgb(0x0a, 0x12, 0x38)
 
 pub fn preview_of(text: Str) -> Preview { previewing.preview(reading.read_sheet(text)) }
 
+// One wash of ink on white paper. Other entries can follow the wash's words.
+pub fn ink_study(width: Int, height: Int, wash: Str) -> Sheet {
+  reading.read_sheet("paper {width} {height} white\n{ink}\nwash ink {wash}")
+}
+
 pub fn washes_in(sheet: Sheet) -> List<Wash> {
   sheet.steps.filter_map(step => if step is :wash(wash) { wash } else { none })
 }

@@ -1,14 +1,8 @@
-import ./helpers { washes_in }
-import ./reading
+import ./helpers { ink_study, washes_in }
 
 // A wash's shape is read just as a passage's is.
 fn pixels_in(shape: Str, reserves: Str = "") -> List<u32> {
-  study = reading.read_sheet("""
-    paper 24 16 white
-    paint ink over-white black over-black black
-    wash ink 0 {shape}
-    {reserves}
-    """)
+  study = ink_study(24, 16, "0 {shape}\n{reserves}")
   pixels_of(washes_in(study)[0].shape, Surface(study))
 }
 

@@ -1,12 +1,25 @@
-import ./helpers { washes_in }
-import ./reading
+import ./helpers { ink_study, washes_in }
+import ./sheet { Sheet }
 
-// The cells of a wash, which can be followed by other entries, on paper that's 100 pixels square.
-fn poured(wash: Str, pattern: Int = 0) -> List<Cell> {
-  study = reading.read_sheet(
-    "paper 100 100 white\npaint ink over-white navy over-black black\nwash ink {wash}"
-  )
+type Pattern = Int where 0 <= it <= 1000
+type Softness = Int where 1 <= it <= 400
+type Place = Int where 0 <= it <= 40
+type Length = Int where 1 <= it <= 60
+
+fn cells_of(study: Sheet, pattern: Int = 0) -> List<Cell> {
   pour(washes_in(study)[0], Surface(study), pattern)
+}
+
+// The cells of a wash on paper that's 100 pixels square.
+fn poured(wash: Str, pattern: Int = 0) -> List<Cell> {
+  cells_of(ink_study(100, 100, wash), pattern)
+}
+
+// `pour` only visits the pixels near a shape, which mustn't cut the wash short.
+fn expect_no_pixel_left_out(study: Sheet, pattern: Int) {
+  (wash, surface) = (washes_in(study)[0], Surface(study))
+  expect pour(wash, surface, pattern)
+    == Brush { wash, surface, pattern }.pour_row(0, study.paper.pixel_count())
 }
 
 test "each pixel well inside a wash is poured ten grains for each percent of strength" {
@@ -23,8 +36,6 @@ test "a graded wash is poured evenly from its top to its bottom" {
     expect F64(cell.grains).is_near(800 - 600 * down, 0.51)
   }
 }
-
-type Pattern = Int where 0 <= it <= 1000
 
 // How far from a circle's edge the farthest pixel is that isn't painted as the circle itself says.
 fn farthest_stray(pattern: Pattern) -> F64 {
@@ -45,17 +56,20 @@ test "a wash's edge wanders, but only by a few pixels" (pattern: Pattern) {
 
 expect farthest_stray(595) > 1.2  // This pattern happens to wander very little.
 
-// `pour` only visits the pixels near a shape, which mustn't cut the wash short.
 test "no pixel that the brush reaches is left out" (pattern: Pattern, is_soft: Bool) {
   shape = each("rectangle 20,18 50,40", "stroke 9 20,20 50,40", "ellipse 35,30 17 1")
-  study = reading.read_sheet("""
-    paper 70 60 white
-    paint ink over-white navy over-black black
-    wash ink 100 {if is_soft { "soft 12" } else { "" }} {shape}
-    """)
-  surface = Surface(study)
-  brush = Brush { wash: washes_in(study)[0], surface, pattern }
-  expect pour(washes_in(study)[0], surface, pattern) == brush.pour_row(0, 70 * 60)
+  soft = if is_soft { "soft 12" } else { "" }
+  expect_no_pixel_left_out(ink_study(70, 60, "100 {soft} {shape}"), pattern)
+}
+
+test "no pixel is left out of a wash that leans or bends" (
+  places: [(Place, Place); 4],
+  width: Length,
+  pattern: Pattern,
+) {
+  points = places.map(((x, y)) => "{2 * x - 10},{2 * y - 10}").join(" ")
+  wash = "100 {each("", "soft 1", "soft 7")} {each("polygon", "blob", "stroke {width}")} {points}"
+  expect_no_pixel_left_out(ink_study(60, 60, wash), pattern)
 }
 
 test "each wash wanders and pools in its own way, and the same way each time" {
@@ -71,24 +85,17 @@ test "the band behind a rim gives up what the rim gains, so the middle keeps its
   expect edge_pull(999).is_near(1, 0.001)
 }
 
-type Softness = Int where 1 <= it <= 400
-
 // The paint creeps unevenly, so the fade may lie anywhere within its width of the shape's edge.
 test "a soft wash of any width is full inside its fade, absent outside it, and never cut short" (
   softness: Softness,
   pattern: Pattern,
 ) {
-  study = reading.read_sheet("""
-    paper 1000 2 white
-    paint ink over-white navy over-black black
-    wash ink 100 soft {softness} {each("rectangle -999,-999 500,999", "circle -500,1 1000")}
-    """)
-  surface = Surface(study)
-  cells = pour(washes_in(study)[0], surface, pattern)
-  expect cells == Brush { wash: washes_in(study)[0], surface, pattern }.pour_row(0, 2000)
+  shape = each("rectangle -999,-999 500,999", "circle -500,1 1000")
+  study = ink_study(1000, 2, "100 soft {softness} {shape}")
+  expect_no_pixel_left_out(study, pattern)
 
   var grains = List.filled(2000, 0)
-  for cell in cells { grains[cell.pixel] = cell.grains }
+  for cell in cells_of(study, pattern) { grains[cell.pixel] = cell.grains }
   for pixel, amount in grains {
     if pixel % 1000 < 500 - softness - 4 { expect amount == 1000 }
     if pixel % 1000 > 500 + softness + 4 { expect amount == 0 }
@@ -107,9 +114,6 @@ test "well inside its edge, a soft wash is graded just as a hard one is" (
   hard = poured("{top} to {bottom} {shape}")
   expect soft.map(cell => (cell.pixel, cell.grains)) == hard.map(cell => (cell.pixel, cell.grains))
 }
-
-type Place = Int where 0 <= it <= 40
-type Length = Int where 1 <= it <= 60
 
 // How near the shape comes to a level line that's far from it. This goes by its depth alone.
 fn gap_to(y: F64, shape: shapes.Shape) -> F64 {
@@ -133,11 +137,8 @@ test "any graded wash runs between its two strengths over the height of its own 
     "stroke {size} {points[..2].join(" ")}",
     "stroke {size} {points.join(" ")}",
   )
-  study = reading.read_sheet("""
-    paper 1 1 white
-    paint ink over-white navy over-black black
-    wash ink {strengths.0} to {strengths.1} {softness.map(width => "soft {width}") else ""} {shape}
-    """)
+  soft = softness.map(width => "soft {width}") else ""
+  study = ink_study(1, 1, "{strengths.0} to {strengths.1} {soft} {shape}")
   (wash, surface) = (washes_in(study)[0], Surface(study))
   (top, bottom) = (gap_to(-9999, wash.shape) - 9999, 9999 - gap_to(9999, wash.shape))
   if bottom - top < 0.9 { return }  // A flat outline has no height to be graded over.
@@ -148,21 +149,6 @@ test "any graded wash runs between its two strengths over the height of its own 
     strength = Brush { wash, surface, pattern: 0 }.strength_at(vec2(0, top + (bottom - top) * down))
     expect strength.is_near(F64(strengths.0) + range * down, range.abs() * 0.1 / (bottom - top))
   }
-}
-
-test "no pixel is left out of a wash that leans or bends" (
-  places: [(Place, Place); 4],
-  width: Length,
-  pattern: Pattern,
-) {
-  points = places.map(((x, y)) => "{2 * x - 10},{2 * y - 10}").join(" ")
-  study = reading.read_sheet("""
-    paper 60 60 white
-    paint ink over-white navy over-black black
-    wash ink 100 {each("", "soft 1", "soft 7")} {each("polygon", "blob", "stroke {width}")} {points}
-    """)
-  (wash, surface) = (washes_in(study)[0], Surface(study))
-  expect pour(wash, surface, pattern) == Brush { wash, surface, pattern }.pour_row(0, 60 * 60)
 }
 
 type Aside = Int where -20 <= it <= 80
@@ -187,14 +173,10 @@ fn Sliver.text(self) -> Text {
 
 // The cell of each pixel, under a wash that covers the paper. It's none where that's left bare.
 fn flooded(slivers: [Sliver], is_soft: Bool = false) -> List<Cell?> {
-  study = reading.read_sheet("""
-    paper 60 40 white
-    paint ink over-white navy over-black black
-    wash ink 50 {if is_soft { "soft 9" } else { "" }} circle 0,0 999
-    {slivers.map(sliver => "reserve {sliver.text()}").join("\n")}
-    """)
+  reserves = slivers.map(sliver => "reserve {sliver.text()}").join("\n")
+  study = ink_study(60, 40, "50 {if is_soft { "soft 9" } else { "" }} circle 0,0 999\n{reserves}")
   var cells: List<Cell?> = List.filled(60 * 40, none)
-  for cell in pour(washes_in(study)[0], Surface(study), 0) { cells[cell.pixel] = cell }
+  for cell in cells_of(study) { cells[cell.pixel] = cell }
   cells
 }
 

@@ -1,5 +1,4 @@
-import ./helpers { washes_in }
-import ./reading
+import ./helpers { ink_study, washes_in }
 import ./surface { Surface }
 import ./sheet
 
@@ -226,12 +225,7 @@ type Width = Int where 1 <= it <= 12
 // A sheet that has the same stroke as a wash and as a reserve.
 fn painted_and_reserved(width: Width, places: [(Place, Place)]) -> sheet.Sheet {
   mark = "stroke {width} {places.map(((x, y)) => "{x},{y}").join(" ")}"
-  reading.read_sheet("""
-    paper 40 40 white
-    paint ink over-white navy over-black black
-    wash ink 50 {mark}
-    reserve {mark}
-    """)
+  ink_study(40, 40, "50 {mark}\nreserve {mark}")
 }
 
 test "every pixel that a reserved stroke's middle line crosses is reserved" (
