@@ -1,5 +1,6 @@
 import math { tau }
 import vectors { vec2 }
+import ./figures { Figure }
 import ./helpers { lapis, lapis_over_black, lapis_over_white, washes_in }
 import ./previewing
 import ./reading
@@ -147,27 +148,25 @@ test "a soft wash stops at a reserve" {
 type Near = Int where -8 <= it <= 24
 type Length = Int where 1 <= it <= 1_000_000
 
-type Figure =
+type AnyShape =
   | oval((Near, Near), Length, Length)
   | outline([(Near, Near); 4], Bool)
   | line([(Near, Near); 2], Length)
 
-fn Figure.text(self) -> Text {
+fn AnyShape.figure(self) -> Figure<Near> {
   match self {
-    :oval((x, y), across, down) => "ellipse {x},{y} {across} {down}"
-    :outline(points, is_smooth) => "{if is_smooth { "blob" } else { "polygon" }} {listed(points)}"
-    :line(points, width) => "stroke {width} {listed(points)}"
+    :oval(center, across, down) => :ellipse(center, across, down)
+    :outline(points, is_smooth) => :outline(points, is_smooth)
+    :line(points, width) => :stroke(width, points)
   }
 }
-
-fn listed(points: [(Near, Near)]) -> Text { points.map(((x, y)) => "{x},{y}").join(" ") }
 
 data AnyWash {
   grays: (u8, u8),
   granulation: sheet.Percent,
   strengths: (sheet.Percent, sheet.Percent),
   softness: Length?,
-  figure: Figure,
+  shape: AnyShape,
 }
 
 fn AnyWash.text(self, name: Str) -> Text {
@@ -175,18 +174,18 @@ fn AnyWash.text(self, name: Str) -> Text {
   soft = @softness.map(width => "soft {width}") else ""
   """
     paint {name} over-white #{light.repeat(3)} over-black #{dark.repeat(3)} granulation {@granulation}
-    wash {name} {@strengths.0} to {@strengths.1} {soft} {@figure.text()}
+    wash {name} {@strengths.0} to {@strengths.1} {soft} {@shape.figure().text()}
     """
 }
 
 test "any washes can be painted on any paper, and the saved file keeps the reserve bare" (
   washes: [AnyWash; 3],
-  reserve: Figure,
+  reserve: AnyShape,
   color: (u8, u8, u8),
   tooth: sheet.Tooth,
 ) {
   var lines: List<Text> = ["paper 16 12 rgb({color.0},{color.1},{color.2}) tooth {tooth}"]
-  lines.push("reserve {reserve.text()}")
+  lines.push("reserve {reserve.figure().text()}")
   for at, wash in washes { lines.push(wash.text("paint{at}")) }
   study = reading.read_sheet(lines.join("\n"))
   file = paint(study).ppm()
@@ -208,12 +207,12 @@ type Mask =
   | ellipse((Near, Near), Radius, Radius)
   | triangle([(Near, Near); 3])
 
-fn Mask.text(self) -> Text {
+fn Mask.figure(self) -> Figure<Near> {
   match self {
-    :rectangle(corner, opposite) => "rectangle {listed([corner, opposite])}"
-    :circle(center, radius) => "circle {listed([center])} {radius}"
-    :ellipse(center, across, down) => "ellipse {listed([center])} {across} {down}"
-    :triangle(corners) => "polygon {listed(corners)}"
+    :rectangle(corner, opposite) => :rectangle(corner, opposite)
+    :circle(center, radius) => :circle(center, radius)
+    :ellipse(center, across, down) => :ellipse(center, across, down)
+    :triangle(corners) => :outline(corners, is_smooth: false)
   }
 }
 
@@ -241,7 +240,7 @@ fn Mask.hides(self, x: Int, y: Int) -> Bool {
 }
 
 fn expect_only_masks_bare(masks: [Mask]) {
-  reserves = masks.map(mask => "reserve {mask.text()}").join("\n")
+  reserves = masks.map(mask => "reserve {mask.figure().text()}").join("\n")
   picture = painted("23 19 #fdf8ee", "wash lapis 100 rectangle -99,-99 99,99\n{reserves}")
   for y in 0..19 {
     for x in 0..23 {

@@ -1,3 +1,4 @@
+import ./figures { Figure }
 import ./helpers { ink_study, washes_in }
 import ./sheet { Sheet }
 
@@ -67,8 +68,13 @@ test "no pixel is left out of a wash that leans or bends" (
   width: Length,
   pattern: Pattern,
 ) {
-  points = places.map(((x, y)) => "{2 * x - 10},{2 * y - 10}").join(" ")
-  wash = "100 {each("", "soft 1", "soft 7")} {each("polygon", "blob", "stroke {width}")} {points}"
+  points = places.map(((x, y)) => (2 * x - 10, 2 * y - 10))
+  figure = each(
+    Figure.outline(points, is_smooth: false),
+    Figure.outline(points, is_smooth: true),
+    Figure.stroke(width, points),
+  )
+  wash = "100 {each("", "soft 1", "soft 7")} {figure.text()}"
   expect_no_pixel_left_out(ink_study(60, 60, wash), pattern)
 }
 
@@ -127,18 +133,17 @@ test "any graded wash runs between its two strengths over the height of its own 
   size: Length,
   softness: Softness?,
 ) {
-  points = places.map(((x, y)) => "{x},{y}")
-  shape = each(
-    "rectangle {points[0]} {points[1]}",
-    "circle {points[0]} {size}",
-    "ellipse {points[0]} 9 {size}",
-    "polygon {points.join(" ")}",
-    "blob {points.join(" ")}",
-    "stroke {size} {points[..2].join(" ")}",
-    "stroke {size} {points.join(" ")}",
+  figure = each(
+    Figure.rectangle(places[0], places[1]),
+    Figure.circle(places[0], size),
+    Figure.ellipse(places[0], 9, size),
+    Figure.outline(places, is_smooth: false),
+    Figure.outline(places, is_smooth: true),
+    Figure.stroke(size, places[..2]),
+    Figure.stroke(size, places),
   )
   soft = softness.map(width => "soft {width}") else ""
-  study = ink_study(1, 1, "{strengths.0} to {strengths.1} {soft} {shape}")
+  study = ink_study(1, 1, "{strengths.0} to {strengths.1} {soft} {figure.text()}")
   (wash, surface) = (washes_in(study)[0], Surface(study))
   (top, bottom) = (gap_to(-9999, wash.shape) - 9999, 9999 - gap_to(9999, wash.shape))
   if bottom - top < 0.9 { return }  // A flat outline has no height to be graded over.
@@ -161,19 +166,19 @@ type Sliver =
   | ellipse((Aside, Aside), Length)
   | stroke((Aside, Aside), (Aside, Aside))
 
-fn Sliver.text(self) -> Text {
+fn Sliver.figure(self) -> Figure<Int> {
   match self {
-    :rectangle((x, y), right, thickness) => "rectangle {x},{y} {right},{y + thickness}"
-    :outline((x1, y1), (x2, y2), thickness, is_smooth) =>
-      "{if is_smooth { "blob" } else { "polygon" }} {x1},{y1} {x2},{y2} {x2},{y2 + thickness}"
-    :ellipse((x, y), across) => "ellipse {x},{y} {across} 1"
-    :stroke((x1, y1), (x2, y2)) => "stroke 1 {x1},{y1} {x2},{y2}"
+    :rectangle((x, y), right, thickness) => :rectangle((x, y), (right, y + thickness))
+    :outline(tip, (x, y), thickness, is_smooth) =>
+      :outline([tip, (x, y), (x, y + thickness)], is_smooth)
+    :ellipse(center, across) => :ellipse(center, across, 1)
+    :stroke(start, end) => :stroke(1, [start, end])
   }
 }
 
 // The cell of each pixel, under a wash that covers the paper. It's none where that's left bare.
 fn flooded(slivers: [Sliver], is_soft: Bool = false) -> List<Cell?> {
-  reserves = slivers.map(sliver => "reserve {sliver.text()}").join("\n")
+  reserves = slivers.map(sliver => "reserve {sliver.figure().text()}").join("\n")
   study = ink_study(60, 40, "50 {if is_soft { "soft 9" } else { "" }} circle 0,0 999\n{reserves}")
   var cells: List<Cell?> = List.filled(60 * 40, none)
   for cell in cells_of(study) { cells[cell.pixel] = cell }

@@ -1,3 +1,4 @@
+import ./figures { Figure }
 import ./helpers { ink_study, washes_in }
 import ./surface { Surface }
 import ./sheet
@@ -224,7 +225,7 @@ type Width = Int where 1 <= it <= 12
 
 // A sheet that has the same stroke as a wash and as a reserve.
 fn painted_and_reserved(width: Width, places: [(Place, Place)]) -> sheet.Sheet {
-  mark = "stroke {width} {places.map(((x, y)) => "{x},{y}").join(" ")}"
+  mark = Figure.stroke(width, places).text()
   ink_study(40, 40, "50 {mark}\nreserve {mark}")
 }
 
