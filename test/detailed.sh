@@ -3,6 +3,8 @@
 # minutes if every pixel were measured against every piece.
 set -eu
 
+. "$(dirname "$0")/helpers.sh"
+
 # Prints COUNT points around a wavy outline that fills most of a paper: outline WIDTH HEIGHT COUNT
 outline() {
   awk -v width="$1" -v height="$2" -v count="$3" 'BEGIN {
@@ -12,16 +14,6 @@ outline() {
       printf " %d,%d", width * (0.5 + reach * cos(angle)), height * (0.5 + reach * sin(angle))
     }
   }'
-}
-
-# Paints the entries on standard input: paint_in_time WHAT WIDTH HEIGHT
-paint_in_time() {
-  {
-    echo "paper $2 $3 white"
-    echo 'paint lapis over-white #2440a8 over-black #0a1238'
-    cat
-  } > study.txt
-  timeout 45 "$PROGRAM" study.txt out || { echo "$1 wasn't painted in time" >&2; exit 1; }
 }
 
 sky='wash lapis 40 circle 0,0 9999'

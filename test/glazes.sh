@@ -2,7 +2,7 @@
 # Forty glazes on the example take seconds, and the largest paper can be glazed all over.
 set -eu
 
-evening="$(dirname "$0")/../examples/evening.txt"
+. "$(dirname "$0")/helpers.sh"
 
 # This is README.md's glaze.
 { cat "$evening"; echo 'glaze weeds #7a8f45 soft 20 ellipse 420,670 130 30'; } > weeds.txt
@@ -32,7 +32,7 @@ done
 # grain, so the painting comes out as the recipe says.
 cat > largest.txt <<END
 paper 6000 6000 white
-paint ink over-white #101010 over-black #101010
+$ink
 glaze night #101010 rectangle -1000000,-1000000 1000000,1000000
 END
 "$PROGRAM" largest.txt out > recipes.txt

@@ -3,16 +3,7 @@
 # minutes if its time went by the upright rectangles around its parts.
 set -eu
 
-# Paints the entries on standard input, and saves what's printed: paint_in_time WHAT WIDTH HEIGHT
-paint_in_time() {
-  {
-    echo "paper $2 $3 white"
-    echo 'paint lapis over-white #2440a8 over-black #0a1238'
-    cat
-  } > study.txt
-  timeout 45 "$PROGRAM" study.txt out > recipes.txt ||
-    { echo "$1 wasn't painted in time" >&2; exit 1; }
-}
+. "$(dirname "$0")/helpers.sh"
 
 # Prints the points of a reed at every fifth X: reeds FIRST_X LAST_X ROOT_Y TIP_Y LEAN
 reeds() {

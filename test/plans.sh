@@ -2,7 +2,7 @@
 # A plan gives the same painting at the example's size, and a very long sheet has one in seconds.
 set -eu
 
-evening="$(dirname "$0")/../examples/evening.txt"
+. "$(dirname "$0")/helpers.sh"
 
 # Paints a sheet and then its plan, which has to be its own plan: replay SHEET
 replay() {
@@ -22,7 +22,6 @@ wash malachite 12 soft 20 ellipse 420,670 130 30
 END
 
 # Each of the glazes has its own pixel, and their paint is listed after half a million other lines.
-ink='paint ink over-white #101010 over-black #101010'
 awk -v ink="$ink" 'BEGIN {
   print "paper 200 1 white"
   for (x = 0; x < 200; x++) print "glaze dot #909090 rectangle " x ",0 " x + 1 ",1"

@@ -2,6 +2,8 @@
 # Runs the built program, $PROGRAM, on real files.
 set -eu
 
+. "$(dirname "$0")/helpers.sh"
+
 cat > study.txt <<END
 paper 2 1 #414243
 paint slate over-white #646566 over-black #646566
@@ -71,7 +73,7 @@ done
 # The work is spread over the cores, and the same sheet still has to give the same pictures.
 cat > twice.txt <<END
 paper 400 300 ivory
-paint lapis over-white #2440a8 over-black #0a1238 granulation 60
+$lapis granulation 60
 paint weld over-white #f7cf27 over-black #3a3008
 wash weld 60 soft 20 circle 150,150 120
 wash lapis 50 to 5 blob 180,40 380,90 300,280
@@ -86,5 +88,5 @@ cmp first/painting.ppm second/painting.ppm
 cmp first/swatches.svg second/swatches.svg
 
 # The example's painting is pinned, byte for byte. It has sharp and thin reserves, with whole rims.
-"$PROGRAM" "$(dirname "$0")/../examples/evening.txt" evening > /dev/null
+"$PROGRAM" "$evening" evening > /dev/null
 [ "$(cksum < evening/painting.ppm)" = '3226026372 2508016' ]
