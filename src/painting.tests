@@ -21,24 +21,10 @@ fn painted(paper: Str, entries: Str) -> Painting {
 
 fn Painting.at(self, x: Int, y: Int) -> Color { @pixels[y * @paper.width + x] }
 
-fn Painting.average(self) -> Color {
-  (red, green, blue) = (
-    @pixels.sum(color => Int(color.red())),
-    @pixels.sum(color => Int(color.green())),
-    @pixels.sum(color => Int(color.blue())),
-  )
-  half = @pixels.size / 2
-  colors.rgb(
-    u8((red + half) / @pixels.size),
-    u8((green + half) / @pixels.size),
-    u8((blue + half) / @pixels.size),
-  )
-}
-
 test "a wash at full strength looks as its paint was recorded" {
   wash = "wash lapis 100 rectangle -99,-99 99,99"
-  expect painted("9 7 white", wash).average() == lapis_over_white
-  expect painted("9 7 black", wash).average() == lapis_over_black
+  expect pigment.average(painted("9 7 white", wash).pixels) == lapis_over_white
+  expect pigment.average(painted("9 7 black", wash).pixels) == lapis_over_black
 }
 
 // How much darker a wash's red is in the paper's hollows than on its bumps.

@@ -142,11 +142,7 @@ test "painting a recipe gives about the color that it promised" {
   best = suggest_for(sheet_with(target))[0].recipes[0]
   washes = best.coats.map(coat => "wash {coat.paint.name} {coat.strength} circle 0,0 999")
   pixels = previewing.preview(sheet_with(washes.join("\n"))).painting.pixels
-  average = colors.rgb(
-    u8(pixels.sum(color => Int(color.red())) / pixels.size),
-    u8(pixels.sum(color => Int(color.green())) / pixels.size),
-    u8(pixels.sum(color => Int(color.blue())) / pixels.size),
-  )
+  average = pigment.average(pixels) else panic("the paper has pixels")
   expect difference.tenths_apart(average, best.color) <= 10
 }
 
