@@ -6,16 +6,30 @@ import server/scenarios {
   CommandResult, main_host, read_file, read_file_bytes, remove_file, run_command, write_file,
 }
 import ../helpers { lapis, weld }
+import ../helpers { lapis }
 import ../main { refusal, study, with_tool }
 
 const outputs: List<Text> = ["painting.ppm", "swatches.svg", "plan.txt", ".last-plan"]
 
-const not_ours =
+const her_plan =
   "plan.txt isn't what a run last saved in this folder: move it, or give another folder"
+
+const not_a_record = ".last-plan isn't a run's record of its plan: move it, or give another folder"
 
 fn one_file(first: Str, second: Str) -> Text {
   "{first} and {second} are one file: move one of them, or give another folder"
 }
+
+// This sheet is its own plan.
+const sky_study = """
+  paper 60 40 #fbf7ec
+  {lapis} granulation 60
+  wash lapis 20 circle 30,20 15
+  target sky #8fa4d0
+
+  """
+
+const her_notes = "paper 9 9 white\n// my own notes\n"
 
 // There are few sheets, so that she often runs or writes one that has been there before.
 type Draft = Int where 1 <= it <= 3
@@ -54,6 +68,14 @@ test "the sheet is never overwritten" with scenarios {
   })
 }
 
+test "a picture that would overwrite the sheet is reported before a plan of hers" with scenarios {
+  with_tool(() => {
+    write_file("out/swatches.svg", sky_study)
+    write_file("out/plan.txt", her_notes)
+    expect_refused("out/swatches.svg out", "a picture would overwrite the sheet")
+  })
+}
+
 test "a sheet isn't overwritten by a plan that differs from it" with scenarios {
   with_tool(() => {
     sheet = study + each("", "\r\n", "\nglaze dusk gray circle 1,1 5\n")
@@ -61,6 +83,16 @@ test "a sheet isn't overwritten by a plan that differs from it" with scenarios {
     expect run_command("out/plan.txt ./out") == refusal(2, "the plan would overwrite the sheet")
     expect read_file("out/plan.txt") == sheet
     expect read_file_bytes("out/painting.ppm") is none and read_file("out/swatches.svg") is none
+  })
+}
+
+test "a sheet with a glaze isn't overwritten by the washes that it lays" with scenarios {
+  with_tool(() => {
+    write_file(
+      "out/plan.txt",
+      "paper 60 40 #fbf7ec\n{lapis} granulation 60\nglaze sky #8fa4d0 circle 30,20 15\n",
+    )
+    expect_refused("out/plan.txt out", "the plan would overwrite the sheet")
   })
 }
 
@@ -77,14 +109,19 @@ test "a file of hers isn't overwritten by the plan's record" with scenarios {
   with_tool(() => {
     write_file("out/.last-plan", draft(1))
     expect_refused("out/.last-plan out", "the plan's record would overwrite the sheet")
-    expect_refused(
-      "study.txt out",
-      ".last-plan isn't a run's record of its plan: move it, or give another folder",
-    )
+    expect_refused("study.txt out", not_a_record)
   })
 }
 
-// The folder already has a plan.
+test "a plan isn't run in its own folder if the record is a link to it" with scenarios {
+  with_tool(() => {
+    write_file("out/plan.txt", draft(1))
+    make_link("plan.txt", "out/.last-plan")
+    expect_refused("out/plan.txt out", "the plan's record would overwrite the sheet")
+  })
+}
+
+// The folder already has a plan or a record.
 
 test "a plan from an earlier run is replaced, even by a sheet with no glazes" with scenarios {
   with_tool(() => {
@@ -92,6 +129,24 @@ test "a plan from an earlier run is replaced, even by a sheet with no glazes" wi
     expect run_command("yesterday.txt out") == CommandResult {}
     expect run_command("study.txt out") == CommandResult {}
     expect read_file("out/plan.txt") == "{study}\n"
+  })
+}
+
+test "a plan.txt that already holds the new plan needs no record" with scenarios {
+  with_tool(() => {
+    write_file("study.txt", sky_study)
+    write_file("out/plan.txt", sky_study)
+    expect run_command("study.txt out")
+      == CommandResult { stdout: "sky #8fa4d0\n  lapis 30: #8fa4d0 misses by 0.0 (exact)\n" }
+  })
+}
+
+test "notes that she keeps under the record's name are refused, though there's no plan"
+    with scenarios {
+  with_tool(() => {
+    write_file("study.txt", sky_study)
+    write_file("out/.last-plan", her_notes)
+    expect_refused("study.txt out", not_a_record)
   })
 }
 
@@ -124,9 +179,9 @@ test "a plan that she edited is kept, even after it has been run in its own fold
     write_file("study.txt", "{above}\nwash weld 20 circle 60,40 30\ntarget moss #7a8f45\n")
     expect run_command("study.txt out") == CommandResult { stdout: "{moss}\n" }
     write_file("out/plan.txt", edited)
-    expect_refused("study.txt out", not_ours)
+    expect_refused("study.txt out", her_plan)
     expect run_command("out/plan.txt out") == CommandResult { stdout: "{moss}\n{sky}\n" }
-    expect_refused("study.txt out", not_ours)
+    expect_refused("study.txt out", her_plan)
     expect read_file("out/plan.txt") == edited
   })
 }
@@ -149,7 +204,7 @@ test "whatever she does in a folder, a run only ever replaces a plan that a run 
             expect run_command("study.txt out") == CommandResult {}
             (last_saved, plan) = (draft(number), draft(number))
           } else {
-            expect_refused("study.txt out", not_ours)
+            expect_refused("study.txt out", her_plan)
           }
         }
         :run_in_place => if plan is not none {
@@ -222,7 +277,7 @@ test "an edit that she saves while the pictures are being saved is kept" with sc
 
     if operation == 120 { expect is_edited != true }  // So no operation was left out.
     if is_edited == true {
-      expect outcome == refusal(2, not_ours) and read_file("out/plan.txt") == draft(1)
+      expect outcome == refusal(2, her_plan) and read_file("out/plan.txt") == draft(1)
     }
   })
 }

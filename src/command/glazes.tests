@@ -94,3 +94,43 @@ test "a glaze draws on the paints that she owns, wherever they're listed" with s
       """,
   )
 }
+
+// The sheet is as some editors save it, with a byte-order mark and CR LF.
+test "a glaze on a star neither measures nor paints its middle, which it encloses twice"
+    with scenarios {
+  sheet = """
+    \u{feff}paper 120 80 ivory
+    {lapis} granulation 60
+    paint madder over-white rgb(196,42,82) over-black #1e050b granulation 10
+    {weld} granulation 0
+    wash weld 40 circle 60,42 9
+    glaze star hsl(280,30%,40%) recipe 3 polygon 60,5 82,72 24,30 96,30 38,72
+    target heart #eea86c over circle 60,42 4
+
+    """
+  expect_recipes(sheet.replace("\n", "\r\n"), """
+    star #704785 over #fffff0
+      madder 43, then lapis 38: #6f4881 misses by 0.8 (hard to tell apart)
+      lapis 73, then weld 13: #425c8c misses by 8.6 (clearly different)
+      lapis 77: #3a58ae misses by 10.5 (clearly different)
+      recipe 3 as painted: #667bba misses by 14.6 (clearly different)
+    heart #eea86c over #fdf196
+      madder 21, then weld 5: #efa76c misses by 0.3 (hard to tell apart)
+      madder 21: #efa976 misses by 1.2 (close)
+      lapis 1, then madder 20: #eca977 misses by 1.2 (close)
+    """)
+}
+
+test "a glaze comes out the same each time that it's run" with scenarios {
+  sheet = "paper 60 40 #fbf7ec\n{lapis} granulation 60\nglaze sky #8fa4d0 circle 30,20 15\n"
+  printed = """
+    sky #8fa4d0 over #fbf7ec
+      lapis 30: #8fa4d0 misses by 0.0 (exact)
+      recipe 1 as painted: #9caed3 misses by 3.4 (close)
+
+    """
+  with_tool(() => {
+    first = painting_of(sheet, printed)
+    expect painting_of(sheet, printed) == first
+  })
+}

@@ -121,3 +121,17 @@ test "a glaze whose recipe isn't listed is a mistake" with scenarios {
     "line 4: there's no recipe 2: the only one is 'sienna 49'",
   )
 }
+
+test "a mistake in how a line is written is reported before an empty passage above it"
+    with scenarios {
+  expect_mistake(
+    """
+      paper 60 40 #fbf7ec
+      {lapis} granulation 60
+      target far #8fa4d0 over circle 500,500 9
+      glaze sky #8fa4d0 recipe 4 circle 30,20 9
+      """,
+    "line 4: expected a number from 1 to 3, but found '4' "
+      + "(glaze NAME COLOR [recipe N] [soft WIDTH] SHAPE)",
+  )
+}

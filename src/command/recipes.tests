@@ -1,6 +1,6 @@
 // The recipes that a run prints, for bare paper and for passages.
 import server/scenarios { CommandResult, read_file, run_command, write_file }
-import ../helpers { ink, lapis, madder, sienna, weld }
+import ../helpers { cobalt, ink, lapis, madder, sienna, weld }
 import ../main { expect_recipes, with_tool }
 
 test "recipes are printed, and saved as swatches" with scenarios {
@@ -80,6 +80,24 @@ test "the paper is left bare where the faintest wash would be too dark" with sce
         bare paper: #ffffff misses by 1.5 (close)
       pewter #909090
         ink 14: #8f8f8f misses by 0.4 (hard to tell apart)
+      """,
+  )
+}
+
+test "with no paint of her own, even the paper's color has no recipe" with scenarios {
+  expect_recipes(
+    """
+      paper 60 40 #fbf7ec
+      {cobalt} granulation 40 unowned
+      wash cobalt 30 circle 30,20 15
+      target margin #fbf7ec
+      target pool #30c0d8 over circle 30,20 8
+      """,
+    """
+      margin #fbf7ec
+        no recipe: you own none of the sheet's paints
+      pool #30c0d8 over #9ee0e3
+        no recipe: you own none of the sheet's paints
       """,
   )
 }
