@@ -2,7 +2,7 @@
 // each draws pigment while the wash dries.
 import parallel
 import vectors { vec2 }
-import ./shapes { Point }
+import ./geometry { Point }
 import ./sheet { Percent, Wash }
 import ./surface { Spot, Surface, edge_reach, noise }
 

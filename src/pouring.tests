@@ -1,5 +1,6 @@
 import ./figures { Figure }
 import ./helpers { ink_study, washes_in }
+import ./shapes
 import ./sheet { Sheet }
 
 type Pattern = Int where 0 <= it <= 1000

@@ -1,52 +1,24 @@
-// The shapes of washes and reserves. Each can say how deep inside it a point is, which is all that
-// painting needs. Lengths are in pixels, and y grows downward.
+// The shapes of washes, reserves and passages. Each can say how deep inside it a point is, for its
+// rim or its soft edge, and which pixels it covers. So that far-off pixels can be skipped, it can
+// also say which runs of a row are near it.
 import math { pi }
 import vectors { vec2 }
+import ./geometry { Corners, Extent, Point, Run, Waypoints, column_of, pixel_center }
 import ./splines
 import ./trails { Dab, Trail }
-
-pub type Point = vectors.Vec2<F64>
-pub type Corners = List<Point> where it.size >= 3
-pub type Waypoints = List<Point> where it.size >= 2
-
-// The smallest upright rectangle around a shape. A graded wash runs from its top to its bottom.
-pub data Bounds { low: Point, high: Point }
-
-// A stretch of a row, from one column up to another. It may go past the paper's sides.
-pub data Run { start: Int, end: Int }
 
 data Ellipse { center: Point, radii: Point }
 
 type Form = ellipse(Ellipse) | outline(Trail) | stroke(Trail)
 
-pub type Shape { form: Form, pub readonly bounds: Bounds }
+// Its bounds are the smallest upright rectangle around it. A graded wash runs from their top to
+// their bottom.
+pub type Shape { form: Form, pub readonly bounds: Extent }
 
-pub fn Bounds.widened(self, margin: F64) -> Bounds {
-  Bounds { low: @low - vec2(margin, margin), high: @high + vec2(margin, margin) }
-}
-
-pub fn Bounds.contains(self, point: Point) -> Bool {
-  @low.x <= point.x <= @high.x and @low.y <= point.y <= @high.y
-}
-
-pub fn Bounds.joined(self, other: Bounds) -> Bounds {
-  Bounds { low: @low.min(other.low), high: @high.max(other.high) }
-}
-
-pub fn Bounds.distance_to(self, point: Point) -> F64 {
-  (point - point.max(@low).min(@high)).length()
-}
-
-fn column_of(x: F64) -> Int { x.floor().to_int() else panic("lengths are finite") }
-
-pub fn Run.around(left: F64, right: F64) -> Run {
-  Run { start: column_of(left), end: column_of(right) + 1 }
-}
-
-fn bounds_around(dabs: [Dab]) -> Bounds {
-  var bounds = Bounds { low: dabs[0].center, high: dabs[0].center }
+fn bounds_around(dabs: [Dab]) -> Extent {
+  var bounds = Extent { low: dabs[0].center, high: dabs[0].center }
   for Dab { center, radius } in dabs {
-    bounds = bounds.joined(Bounds { low: center, high: center }.widened(radius))
+    bounds = bounds.joined(Extent { low: center, high: center }.widened(radius))
   }
 
   bounds
@@ -57,7 +29,7 @@ pub fn ellipse(center: Point, radii: Point) -> Shape {
 
   Shape {
     form: :ellipse(Ellipse { center, radii }),
-    bounds: Bounds { low: center - radii, high: center + radii },
+    bounds: Extent { low: center - radii, high: center + radii },
   }
 }
 
@@ -159,7 +131,7 @@ pub fn Shape.depth(self, point: Point, reach: F64 = F64.infinity()) -> F64 {
 // The parts of the level line at `y` that may be in the shape or within the margin of it, from left
 // to right. Work on a shape goes by these, since a thin one that leans has little of its bounds.
 pub fn Shape.runs_near(self, y: F64, margin: F64) -> List<Run> {
-  Bounds { low, high } = @bounds.widened(margin)
+  Extent { low, high } = @bounds.widened(margin)
   if not (low.y <= y <= high.y) { return [] }
 
   (:outline(trail) | :stroke(trail)) = @form else return [Run.around(low.x, high.x)]
@@ -190,8 +162,6 @@ pub fn Shape.covers(self, point: Point) -> Bool {
   column = column_of(point.x)
   @runs_near(point.y, 0).any(run => run.start <= column < run.end) and @holds(point)
 }
-
-pub fn pixel_center(column: Int, row: Int) -> Point { vec2(F64(column) + 0.5, F64(row) + 0.5) }
 
 // Marks the pixels of a row whose centers the shape covers, and leaves the rest as they were.
 pub fn Shape.mark(self, row: Int, edit marks: [Bool]) {

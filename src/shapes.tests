@@ -10,7 +10,7 @@ test "a rectangle's depth is the distance to its nearest side" {
   expect box.depth(vec2(5, 2)) == 2
   expect box.depth(vec2(9, 3)) == 1
   expect box.depth(vec2(13, 10)) == -5
-  expect box.bounds == Bounds { low: vec2(0, 0), high: vec2(10, 6) }
+  expect box.bounds == Extent { low: vec2(0, 0), high: vec2(10, 6) }
 }
 
 test "a circle's depth is its radius less the distance from its center" (place: (i8, i8)) {

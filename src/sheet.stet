@@ -1,7 +1,8 @@
 // What the painter writes down: her paper, her paints, and what she wants to try with them.
 import colors { Color }
+import ./geometry { Point }
 import ./pigment
-import ./shapes { Point, Shape }
+import ./shapes { Shape }
 
 // The largest side covers A3 at 300 dots an inch. The whole painting is held in memory.
 pub const max_side = 6000
@@ -68,7 +69,7 @@ pub fn Paint.pigment(self) -> pigment.Pigment { pigment.Pigment(@over_white, @ov
 pub fn Paper.pixel_count(self) -> Int { @width * @height }
 
 pub fn Paper.center_of(self, pixel: Int) -> Point {
-  shapes.pixel_center(pixel % @width, pixel / @width)
+  geometry.pixel_center(pixel % @width, pixel / @width)
 }
 
 pub spec fn Sheet.is_reserved(self, pixel: Int) -> Bool {

@@ -1,6 +1,6 @@
 // Smooth curves through points, as short straight pieces. They're centripetal Catmull-Rom splines,
 // which don't overshoot or loop however unevenly the points are spaced.
-import ./shapes { Corners, Point, Waypoints }
+import ./geometry { Corners, Point, Waypoints }
 
 // How many straight pieces keep a span within about a tenth of a pixel of its curve, since the gap
 // shrinks with the square of their number. A stroke's sides curve too, as its width swells. The

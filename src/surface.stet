@@ -2,8 +2,9 @@
 import parallel
 import shading
 import vectors { vec2 }
+import ./geometry { Point, pixel_center }
+import ./shapes { Shape }
 import ./sheet { Paper, Sheet }
-import ./shapes { Point, Shape, pixel_center }
 
 // Farther than this from an edge, a wash doesn't feel it.
 pub const edge_reach = 24.0

@@ -1,14 +1,14 @@
 // A line of straight pieces, such as an outline or the path of a brush. It's split in halves again
 // and again, so that a point is only measured against the few pieces that could matter to it.
 import vectors { vec2 }
-import ./shapes { Bounds, Point, Run }
+import ./geometry { Extent, Point, Run }
 
 // One place where the brush touches the paper. Along an outline, the radius is 0.
 pub data Dab { center: Point, radius: F64 }
 
 // A rectangle that leans along a direction of length 1, so that it can fit a slanted line as
-// closely as an upright one. Its bounds are measured along that direction, and across it.
-data Frame { along: Point, bounds: Bounds }
+// closely as an upright one. Its extent is measured along that direction, and across it.
+data Frame { along: Point, extent: Extent }
 
 fn turned(point: Point, along: Point) -> Point { vec2(along.dot(point), along.cross(point)) }
 
@@ -22,10 +22,10 @@ fn Frame.new(dabs: [Dab], along: Point) -> Frame {
     (low, high) = (low.min(place), high.max(place))
   }
 
-  Frame { along, bounds: Bounds { low, high }.widened(slack) }
+  Frame { along, extent: Extent { low, high }.widened(slack) }
 }
 
-fn Frame.size(self) -> Point { @bounds.high - @bounds.low }
+fn Frame.size(self) -> Point { @extent.high - @extent.low }
 
 // The least and the most x for which `slope * x` is from low to high. If there's none, they cross.
 fn solved(low: F64, high: F64, slope: F64) -> (F64, F64) {
@@ -38,7 +38,7 @@ fn solved(low: F64, high: F64, slope: F64) -> (F64, F64) {
 
 // Where the level line at `y` goes through the frame, once that's widened by the margin.
 fn Frame.run_at(self, y: F64, margin: F64) -> Run? {
-  Bounds { low, high } = @bounds.widened(margin)
+  Extent { low, high } = @extent.widened(margin)
   (origin, step) = (turned(vec2(0, y), @along), turned(vec2(1, 0), @along))
   lengthwise = solved(low.x - origin.x, high.x - origin.x, step.x)
   crosswise = solved(low.y - origin.y, high.y - origin.y, step.y)
@@ -92,7 +92,7 @@ fn piece_depth(start: Dab, end: Dab, point: Point) -> F64 {
 
 // The point is no deeper than this in any of the pieces.
 fn Trail.depth_limit(self, point: Point) -> F64 {
-  @widest - @frame.bounds.distance_to(turned(point, @frame.along))
+  @widest - @frame.extent.distance_to(turned(point, @frame.along))
 }
 
 // How deep the point is in the mark that the dabs make, kept between `least` and `most`.
@@ -113,7 +113,7 @@ pub fn Trail.depth(self, point: Point, least: F64, most: F64) -> F64 {
 
 // Whether a ray from the point, to the right, crosses the trail an odd number of times.
 pub fn Trail.has_odd_crossings(self, point: Point) -> Bool {
-  if @parts is :halves(first, second) and @frame.bounds.contains(turned(point, @frame.along)) {
+  if @parts is :halves(first, second) and @frame.extent.contains(turned(point, @frame.along)) {
     return first.has_odd_crossings(point) != second.has_odd_crossings(point)
   }
 

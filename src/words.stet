@@ -1,7 +1,7 @@
 // Reads the values on one line of a sheet, from left to right.
 import colors { Color }
 import vectors { vec2 }
-import ./shapes { Point }
+import ./geometry { Point }
 
 // Shapes may run far off the paper, but not so far that their edges lose precision.
 pub const max_length = 1_000_000
