@@ -45,7 +45,7 @@ fn pixels_in_row(row: Int, shape: Shape, surface: Surface) -> List<u32> {
 
   paper = surface.paper
   var is_covered = List.filled(paper.width, false)
-  shape.mark(row, edit is_covered)
+  shape.flag_covered(row, edit is_covered)
   for pixel in row * paper.width..(row + 1) * paper.width {
     invariant pixels.map(found => Int(found))
       == pixels_between(row * paper.width, pixel, shape, surface)

@@ -152,45 +152,48 @@ pub fn Shape.runs_near(self, y: F64, margin: F64) -> List<Run> {
   runs
 }
 
-fn Shape.holds(self, point: Point) -> Bool {
+// The costly half of `covers`, for a point that's already known to be in one of the runs.
+fn Shape.covers_ignoring_runs(self, point: Point) -> Bool {
   @bounds.contains(point) and @depth(point, reach: 1) >= 0
 }
 
 // Whether the point is in the shape or on its edge. The runs never change the answer, but only
-// tests show that. They're part of this definition so that `mark` can be proved to agree with it.
+// tests show that. They're part of this definition so that `flag_covered` can be proved to agree
+// with it.
 pub fn Shape.covers(self, point: Point) -> Bool {
   column = column_of(point.x)
-  @runs_near(point.y, 0).any(run => run.start <= column < run.end) and @holds(point)
+  @runs_near(point.y, 0).any(run => run.start <= column < run.end) and @covers_ignoring_runs(point)
 }
 
-// Marks the pixels of a row whose centers the shape covers, and leaves the rest as they were.
-pub fn Shape.mark(self, row: Int, edit marks: [Bool]) {
-  claim every column, is_marked in marks {
-    is_marked == ((old marks)[column] or @covers(pixel_center(column, row)))
+// Flags the pixels of a row whose centers the shape covers, and leaves the rest as they were.
+pub fn Shape.flag_covered(self, row: Int, edit flags: [Bool]) {
+  claim every column, is_flagged in flags {
+    is_flagged == ((old flags)[column] or @covers(pixel_center(column, row)))
   }
 
-  prove every column in 0..marks.size { column_of(F64(column) + 0.5) == column } by {
+  prove every column in 0..flags.size { column_of(F64(column) + 0.5) == column } by {
     center_is_in_column(column)
   }
 
   runs = @runs_near(F64(row) + 0.5, 0)
   for at, run in runs {
-    invariant every other, is_marked in marks {
-      is_marked
-        == ((old marks)[other]
+    invariant every other, is_flagged in flags {
+      is_flagged
+        == ((old flags)[other]
           or (runs[..at].any(done => done.start <= other < done.end)
-            and @holds(pixel_center(other, row))))
+            and @covers_ignoring_runs(pixel_center(other, row))))
     }
 
-    spec before = marks
-    for column in max(run.start, 0)..min(run.end, marks.size) {
-      invariant every other, is_marked in marks {
-        is_marked
+    spec before = flags
+    for column in max(run.start, 0)..min(run.end, flags.size) {
+      invariant every other, is_flagged in flags {
+        is_flagged
           == (before[other]
-            or (run.start <= other < min(column, run.end) and @holds(pixel_center(other, row))))
+            or (run.start <= other < min(column, run.end)
+              and @covers_ignoring_runs(pixel_center(other, row))))
       }
 
-      if @holds(pixel_center(column, row)) { marks[column] = true }
+      if @covers_ignoring_runs(pixel_center(column, row)) { flags[column] = true }
     }
   }
 }

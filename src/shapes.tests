@@ -303,15 +303,15 @@ test "a shape's runs are in order, and hold every point within the margin of it"
   }
 }
 
-test "the pixels that a shape marks are just those whose centers aren't outside it" (
+test "the pixels that a shape flags are just those whose centers aren't outside it" (
   places: [(i8, i8); 6],
   width: Width,
   row: i8,
 ) {
   for shape in shapes_through(places[..each(3, 6)], width) {
-    var marks = List.filled(70, false)
-    shape.mark(row / 2, edit marks)
-    expect marks == List.filled_by(70, column => shape.depth(pixel_center(column, row / 2)) >= 0)
+    var flags = List.filled(70, false)
+    shape.flag_covered(row / 2, edit flags)
+    expect flags == List.filled_by(70, column => shape.depth(pixel_center(column, row / 2)) >= 0)
   }
 }
 

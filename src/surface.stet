@@ -47,7 +47,7 @@ fn reserved_in(row: Int, sheet: Sheet) -> List<Bool> {
   }
 
   var marks = List.filled(sheet.paper.width, false)
-  for reserve in sheet.reserves { reserve.mark(row, edit marks) }
+  for reserve in sheet.reserves { reserve.flag_covered(row, edit marks) }
   marks
 }
 
@@ -55,7 +55,7 @@ fn leaves_any_bare(reserve: Shape, paper: Paper) -> Bool {
   top = reserve.bounds.low.y.to_int_clamped(0, paper.height)
   var marks = List.filled(paper.width, false)
   for row in top..reserve.bounds.high.y.ceil().to_int_clamped(top, paper.height) {
-    reserve.mark(row, edit marks)
+    reserve.flag_covered(row, edit marks)
     if marks.has(true) { return true }
   }
 
