@@ -44,7 +44,12 @@ pub spec fn keeps_every_grain(deposit: Deposit) -> Bool {
 
 // What a pixel sends back under one more deposit. That's one layer of just the grains that settled
 // on it, or no change if the wash didn't wet it. None stands for bare paper.
-spec fn glazed(pixel: Int, beneath: Reflectance?, paper: Paper, deposit: Deposit) -> Reflectance? {
+spec fn light_after(
+  pixel: Int,
+  beneath: Reflectance?,
+  paper: Paper,
+  deposit: Deposit,
+) -> Reflectance? {
   at = deposit.cells.find_where(cell => cell.pixel == pixel) else return beneath
   thickness = F64(deposit.settled.get(at) else 0) / F64(full_strength_grains)
   deposit.wash.paint.pigment()
@@ -55,7 +60,7 @@ spec fn glazed(pixel: Int, beneath: Reflectance?, paper: Paper, deposit: Deposit
 // What a pixel sends back under all of the deposits, each laid once and in order.
 spec fn light_under(deposits: [Deposit], paper: Paper, pixel: Int) -> Reflectance? {
   top = deposits.last() else return none
-  glazed(pixel, light_under(deposits[..deposits.size - 1], paper, pixel), paper, top)
+  light_after(pixel, light_under(deposits[..deposits.size - 1], paper, pixel), paper, top)
 }
 
 // A pixel's color, if the painting were saved with just these deposits on it.
@@ -67,15 +72,15 @@ pub spec fn color_under(deposits: [Deposit], paper: Paper, pixel: Int) -> Color 
   }
 }
 
-fn glaze(edit canvas: List<Reflectance?>, paper: Paper, deposit: Deposit) {
+fn lay_deposit(edit lights: List<Reflectance?>, paper: Paper, deposit: Deposit) {
   proved require pouring.is_in_order(deposit.cells)
-  claim canvas.size == (old canvas).size
-  claim every pixel, light in canvas {
-    identical(light, glazed(pixel, (old canvas)[pixel], paper, deposit))
+  claim lights.size == (old lights).size
+  claim every pixel, light in lights {
+    identical(light, light_after(pixel, (old lights)[pixel], paper, deposit))
   }
 
-  claim every pixel, light in canvas {
-    if (old canvas)[pixel] is none and light is not none {
+  claim every pixel, light in lights {
+    if (old lights)[pixel] is none and light is not none {
       any cell in deposit.cells { cell.pixel == pixel }
     }
   }
@@ -85,15 +90,15 @@ fn glaze(edit canvas: List<Reflectance?>, paper: Paper, deposit: Deposit) {
   most = deposit.settled.max() else 0
   layers = List.filled_by(most + 1, grains => fitted.layer(F64(grains) / F64(full_strength_grains)))
   for at, cell in deposit.cells {
-    invariant every pixel, light in canvas {
+    invariant every pixel, light in lights {
       if any done in deposit.cells[..at] { done.pixel == pixel } {
-        identical(light, glazed(pixel, (old canvas)[pixel], paper, deposit))
+        identical(light, light_after(pixel, (old lights)[pixel], paper, deposit))
       } else {
-        identical(light, (old canvas)[pixel])
+        identical(light, (old lights)[pixel])
       }
     }
 
-    canvas[cell.pixel] = layers[deposit.settled[at]].over(canvas[cell.pixel] else bare)
+    lights[cell.pixel] = layers[deposit.settled[at]].over(lights[cell.pixel] else bare)
   }
 }
 
@@ -110,7 +115,7 @@ pub fn Canvas.lay(edit self, wash: Wash) {
   cells = pouring.pour(wash, @surface, pattern: @wash_count)
   settled = settling.settle(cells)
   deposit = Deposit { wash, cells, settled }
-  glaze(edit @lights, @surface.paper, deposit)
+  lay_deposit(edit @lights, @surface.paper, deposit)
   @wash_count += 1
   @deposits = proof_only(@deposits + [deposit])
 }

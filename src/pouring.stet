@@ -122,7 +122,7 @@ fn Brush.cell_at(self, pixel: Int) -> Cell? {
   Cell { pixel: u32(pixel), grains: u16(grains), pull: u16(pull) }
 }
 
-fn Brush.pour_row(self, start: Int, length: Int) -> List<Cell> {
+fn Brush.pour_stretch(self, start: Int, length: Int) -> List<Cell> {
   claim avoids_reserves(result, @surface)
   claim is_in_order(result) and every cell in result { start <= cell.pixel < start + length }
 
@@ -139,7 +139,8 @@ fn Brush.pour_row(self, start: Int, length: Int) -> List<Cell> {
 // A pixel this far from the shape gets no pigment, even if the edge wanders both across and down.
 fn Brush.margin(self) -> F64 { F64(@wash.softness) + 1.5 * wander + fray + 0.5 }
 
-fn Brush.pour_near_shape(self, row: Int) -> List<Cell> {
+// Only the runs of the row that are near the shape are visited.
+fn Brush.pour_row(self, row: Int) -> List<Cell> {
   claim avoids_reserves(result, @surface) and is_in_order(result)
   claim every cell in result {
     row * @surface.paper.width <= cell.pixel < (row + 1) * @surface.paper.width
@@ -153,7 +154,7 @@ fn Brush.pour_near_shape(self, row: Int) -> List<Cell> {
 
     start = run.start.clamp(done, width)
     done = run.end.clamp(start, width)
-    cells.extend(@pour_row(row * width + start, done - start))
+    cells.extend(@pour_stretch(row * width + start, done - start))
   }
 
   cells
@@ -168,7 +169,7 @@ pub fn pour(wash: Wash, surface: Surface, pattern: Int) -> List<Cell> {
   bounds = wash.shape.bounds.widened(brush.margin())
   top = bounds.low.y.to_int_clamped(0, paper.height)
   bottom = bounds.high.y.ceil().to_int_clamped(top, paper.height)
-  rows = parallel.filled_by(bottom - top, row => brush.pour_near_shape(top + row))
+  rows = parallel.filled_by(bottom - top, row => brush.pour_row(top + row))
 
   var cells = List<Cell>()
   for at, row in rows {

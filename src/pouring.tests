@@ -21,7 +21,7 @@ fn poured(wash: Str, pattern: Int = 0) -> List<Cell> {
 fn expect_no_pixel_left_out(study: Sheet, pattern: Int) {
   (wash, surface) = (washes_in(study)[0], Surface(study))
   expect pour(wash, surface, pattern)
-    == Brush { wash, surface, pattern }.pour_row(0, study.paper.pixel_count())
+    == Brush { wash, surface, pattern }.pour_stretch(0, study.paper.pixel_count())
 }
 
 test "each pixel well inside a wash is poured ten grains for each percent of strength" {

@@ -16,7 +16,8 @@ pub data Preview { painting: Painting, suggestions: List<Suggestion> }
 // A glaze's recipe is only ever missing if fewer than three are listed, and so one or none.
 fn unlisted(glaze: Glaze, suggestion: Suggestion) -> Text {
   only = suggestion.recipes.first() else return report.no_recipe
-  "there's no recipe {glaze.recipe}: the only one is '{report.steps(only, suggestion.target)}'"
+  instructions = report.instructions(only, suggestion.target)
+  "there's no recipe {glaze.recipe}: the only one is '{instructions}'"
 }
 
 fn lay_coats(coats: [Coat], softness: Size, shape: Shape, edit canvas: Canvas) {

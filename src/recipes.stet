@@ -108,14 +108,14 @@ fn trials_of(ground: Color, first: Paint, second: Paint) -> List<Trial> {
   claim result.size == 100 * 100 and are_in_turn(result, ground, first, second)
 
   bare = pigment.reflectance_of(ground)
-  glazes = List.filled_by(100, at => layer_of(second, at + 1))
+  second_layers = List.filled_by(100, at => layer_of(second, at + 1))
   var trials = List<Trial>()
   for strength in 1..=100 {
     invariant trials.size == 100 * (strength - 1) and are_in_turn(trials, ground, first, second)
 
     beneath = layer_of(first, strength).over(bare)
-    for at, glaze in glazes {
-      look = Oklab(pigment.color_of(glaze.over(beneath)))
+    for at, layer in second_layers {
+      look = Oklab(pigment.color_of(layer.over(beneath)))
       trial = Trial { first: strength, second: at + 1, look }
       prove trial.is_real(ground, first, second)
       trials.push(trial)

@@ -22,7 +22,7 @@ pub fn heading(suggestion: Suggestion) -> Text {
   if suggestion.target.passage is none { wanted } else { "{wanted} over {hex(suggestion.ground)}" }
 }
 
-pub fn steps(recipe: Recipe, target: Target) -> Text {
+pub fn instructions(recipe: Recipe, target: Target) -> Text {
   if recipe.coats.is_empty() {
     return if target.passage is none { "bare paper" } else { "leave as it is" }
   }
@@ -48,7 +48,7 @@ spec fn outcome_for(color: Color, miss: Size) -> [u8] {
 }
 
 spec fn line_for(recipe: Recipe, target: Target) -> [u8] {
-  "  {steps(recipe, target)}: ".bytes + outcome_for(recipe.color, recipe.miss)
+  "  {instructions(recipe, target)}: ".bytes + outcome_for(recipe.color, recipe.miss)
 }
 
 spec fn lines_for(suggestion: Suggestion) -> [u8] {
@@ -75,7 +75,7 @@ fn section(suggestion: Suggestion) -> Text {
     invariant text.bytes
       == start + suggestion.recipes[..at].flat_map(done => line_for(done, suggestion.target))
 
-    text.add("  {steps(recipe, suggestion.target)}: {outcome(recipe.color, recipe.miss)}\n")
+    text.add("  {instructions(recipe, suggestion.target)}: {outcome(recipe.color, recipe.miss)}\n")
   }
 
   prove text.bytes == "{heading(suggestion)}\n".bytes + lines_for(suggestion)

@@ -49,7 +49,7 @@ fn scrap(patches: [Html], suggestion: Suggestion, x: Int, y: Int) -> List<Html> 
 
 fn card(recipe: Recipe, suggestion: Suggestion, x: Int, y: Int) -> Html {
   parts = scrap(washes(recipe, suggestion.ground, x, y), suggestion, x, y) + [
-    label(x, y + 134, report.steps(recipe, suggestion.target)),
+    label(x, y + 134, report.instructions(recipe, suggestion.target)),
     label(x, y + 151, report.outcome(recipe.color, recipe.miss)),
   ]
   "<g>{parts}</g>\n"
@@ -85,8 +85,8 @@ fn column_width_for(suggestions: [Suggestion]) -> Int {
   for suggestion in suggestions {
     longest = max(longest, heading(suggestion).size + 3)
     for recipe in suggestion.recipes {
-      steps = report.steps(recipe, suggestion.target)
-      longest = max(longest, max(steps.size, report.outcome(recipe.color, recipe.miss).size))
+      instructions = report.instructions(recipe, suggestion.target)
+      longest = max(longest, max(instructions.size, report.outcome(recipe.color, recipe.miss).size))
     }
 
     if suggestion.as_painted is some(painted) {

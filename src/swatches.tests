@@ -32,7 +32,7 @@ test "every recipe is drawn beside its target, with just the washes that it name
     if recipe.coats.size == 2 { expected.push("46 {hex(recipe.color)}") }
     expected.push("40 {hex(recipe.target)}")
     expect patches_on(cards[at]) == expected
-    expect cards[at].contains(report.steps(recipe, suggestions[0].target))
+    expect cards[at].contains(report.instructions(recipe, suggestions[0].target))
     expect cards[at].contains("misses by {(F64(recipe.miss) / 10).to_fixed(1)} ")
   }
 }
