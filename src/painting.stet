@@ -29,7 +29,7 @@ pub type Canvas {
   }
 
   claim every order, deposit in @deposits {
-    deposit.cells == pouring.pour(deposit.wash, @surface, pattern: order)
+    deposit.cells == pouring.pour(deposit.wash, @surface, order)
       and deposit.settled == settling.settle(deposit.cells)
       and keeps_every_grain(deposit)
   }
@@ -112,7 +112,7 @@ pub fn Canvas.lay(edit self, wash: Wash) {
   claim identical(@deposits[..@deposits.size - 1], old @deposits)
   claim identical(@deposits[@deposits.size - 1].wash, wash)
 
-  cells = pouring.pour(wash, @surface, pattern: @wash_count)
+  cells = pouring.pour(wash, @surface, order: @wash_count)
   settled = settling.settle(cells)
   deposit = Deposit { wash, cells, settled }
   lay_deposit(edit @lights, @surface.paper, deposit)

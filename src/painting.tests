@@ -267,8 +267,7 @@ test "the picture shows as much pigment as was poured, even where it heaps up" {
     F64(fewest + most) / 2
   })
 
-  poured =
-    pouring.pour(washes_in(study)[0], Surface(study), pattern: 0).sum(cell => F64(cell.grains))
+  poured = pouring.pour(washes_in(study)[0], Surface(study), order: 0).sum(cell => F64(cell.grains))
   expect (seen / poured).is_near(1, 0.001)
 }
 

@@ -4,7 +4,7 @@ import parallel
 import vectors { vec2 }
 import ./geometry { Point }
 import ./sheet { Percent, Wash }
-import ./surface { Spot, Surface, edge_reach, noise }
+import ./surface { Spot, Surface, edge_reach, first_wash_pattern, noise }
 
 // Pigment is counted in whole grains. This many on one pixel is the paint as it was recorded.
 pub const full_strength_grains = 1000
@@ -38,16 +38,26 @@ pub spec fn is_in_order(cells: [Cell]) -> Bool {
 const wander = 2.0
 const fray = 0.7
 
-// One wash on its way onto the paper. Its `pattern` makes it wander and pool unlike the others.
-data Brush { wash: read Wash, surface: read Surface, pattern: Int }
+// How far apart the bends of a wandering edge are, in pixels.
+const wander_size = 23.0
 
-fn Brush.noise(self, point: Point, size: F64, purpose: Int) -> F64 {
-  noise(point, size, 3 * (@pattern + 1) + purpose)
+// One wash on its way onto the paper. Its `order` is how many washes were laid before it.
+data Brush { wash: read Wash, surface: read Surface, order: Int }
+
+// What a wash uses each of its patterns of noise for.
+type Purpose = wander_across | wander_down | pooling
+
+// Each wash takes the next few patterns, after the paper's and those of the earlier washes. So it
+// wanders and pools unlike any of them.
+fn Brush.noise(self, point: Point, size: F64, purpose: Purpose) -> F64 {
+  noise(point, size, pattern: first_wash_pattern + Purpose.all.size * @order + Int(purpose))
 }
 
 // The distance to the edge that the brush really painted, which is negative outside it.
 fn Brush.depth(self, point: Point, spot: Spot) -> F64 {
-  wandered = point + vec2(@noise(point, 23, 0), @noise(point, 23, 1)) * wander
+  across = @noise(point, wander_size, :wander_across)
+  down = @noise(point, wander_size, :wander_down)
+  wandered = point + vec2(across, down) * wander
 
   // Farther than this from the edge, neither its rim nor its softness shows.
   reach = max(edge_reach, F64(@wash.softness)) + 1
@@ -60,7 +70,11 @@ fn hard_coverage(depth: F64) -> F64 { (depth + 0.5).clamp(0, 1) }
 // On wet paper the paint creeps unevenly, and at most `softness` beyond its shape.
 fn Brush.soft_coverage(self, point: Point, depth: F64) -> F64 {
   softness = F64(@wash.softness)
-  creep = 0.35 * @noise(point, softness * 1.5, 0) + 0.15 * @noise(point, softness / 2, 1)
+
+  // Broad lobes and finer ones shift the fade by up to half its width between them. They borrow the
+  // wander's patterns, at sizes of their own.
+  creep = 0.35 * @noise(point, softness * 1.5, :wander_across)
+    + 0.15 * @noise(point, softness / 2, :wander_down)
   t = (depth / softness + 0.5 + creep).clamp(0, 1)
   t * t * (3 - 2 * t)
 }
@@ -87,9 +101,11 @@ fn edge_pull(depth: F64) -> F64 {
   1 + 1.8 * (rim - band)
 }
 
-// Damp paper buckles, and the wash pools in its broad dips.
+// Damp paper buckles, and the wash pools in its broad dips, and a little in smaller ones.
 fn Brush.pooling_pull(self, point: Point) -> F64 {
-  1 + 0.14 * @noise(point, 110, 2) + 0.06 * @noise(point, 31, 2)
+  1
+    + 0.14 * @noise(point, size: 110, purpose: :pooling)
+    + 0.06 * @noise(point, size: 31, purpose: :pooling)
 }
 
 // Returns none if the pixel gets no pigment.
@@ -137,6 +153,7 @@ fn Brush.pour_stretch(self, start: Int, length: Int) -> List<Cell> {
 }
 
 // A pixel this far from the shape gets no pigment, even if the edge wanders both across and down.
+// That's under 1.5 times as far as either way alone, and a hard edge tints half a pixel more.
 fn Brush.margin(self) -> F64 { F64(@wash.softness) + 1.5 * wander + fray + 0.5 }
 
 // Only the runs of the row that are near the shape are visited.
@@ -160,11 +177,11 @@ fn Brush.pour_row(self, row: Int) -> List<Cell> {
   cells
 }
 
-pub fn pour(wash: Wash, surface: Surface, pattern: Int) -> List<Cell> {
+pub fn pour(wash: Wash, surface: Surface, order: Int) -> List<Cell> {
   claim avoids_reserves(result, surface)
   claim is_in_order(result)
 
-  brush = Brush { wash, surface, pattern }
+  brush = Brush { wash, surface, order }
   paper = surface.paper
   bounds = wash.shape.bounds.widened(brush.margin())
   top = bounds.low.y.to_int_clamped(0, paper.height)

@@ -3,25 +3,23 @@ import ./helpers { ink_study, washes_in }
 import ./shapes
 import ./sheet { Sheet }
 
-type Pattern = Int where 0 <= it <= 1000
+type Order = Int where 0 <= it <= 1000
 type Softness = Int where 1 <= it <= 400
 type Place = Int where 0 <= it <= 40
 type Length = Int where 1 <= it <= 60
 
-fn cells_of(study: Sheet, pattern: Int = 0) -> List<Cell> {
-  pour(washes_in(study)[0], Surface(study), pattern)
+fn cells_of(study: Sheet, order: Int = 0) -> List<Cell> {
+  pour(washes_in(study)[0], Surface(study), order)
 }
 
 // The cells of a wash on paper that's 100 pixels square.
-fn poured(wash: Str, pattern: Int = 0) -> List<Cell> {
-  cells_of(ink_study(100, 100, wash), pattern)
-}
+fn poured(wash: Str, order: Int = 0) -> List<Cell> { cells_of(ink_study(100, 100, wash), order) }
 
 // `pour` only visits the pixels near a shape, which mustn't cut the wash short.
-fn expect_no_pixel_left_out(study: Sheet, pattern: Int) {
+fn expect_no_pixel_left_out(study: Sheet, order: Int) {
   (wash, surface) = (washes_in(study)[0], Surface(study))
-  expect pour(wash, surface, pattern)
-    == Brush { wash, surface, pattern }.pour_stretch(0, study.paper.pixel_count())
+  expect pour(wash, surface, order)
+    == Brush { wash, surface, order }.pour_stretch(0, study.paper.pixel_count())
 }
 
 test "each pixel well inside a wash is poured ten grains for each percent of strength" {
@@ -40,9 +38,9 @@ test "a graded wash is poured evenly from its top to its bottom" {
 }
 
 // How far from a circle's edge the farthest pixel is that isn't painted as the circle itself says.
-fn farthest_stray(pattern: Pattern) -> F64 {
+fn farthest_stray(order: Order) -> F64 {
   var grains = List.filled(10_000, 0), farthest = 0.0
-  for cell in poured("100 circle 50,50 40", pattern) { grains[cell.pixel] = cell.grains }
+  for cell in poured("100 circle 50,50 40", order) { grains[cell.pixel] = cell.grains }
   for pixel, amount in grains {
     depth = 40 - vec2(F64(pixel % 100) - 49.5, F64(pixel / 100) - 49.5).length()
     if amount != if depth > 0 { 1000 } else { 0 } { farthest = max(farthest, depth.abs()) }
@@ -52,22 +50,22 @@ fn farthest_stray(pattern: Pattern) -> F64 {
 }
 
 // An edge that didn't wander would stray by at most 1.2, from fraying and partly covered pixels.
-test "a wash's edge wanders, but only by a few pixels" (pattern: Pattern) {
-  expect 1.2 < farthest_stray(pattern) < 4.1
+test "a wash's edge wanders, but only by a few pixels" (order: Order) {
+  expect 1.2 < farthest_stray(order) < 4.1
 }
 
-expect farthest_stray(595) > 1.2  // This pattern happens to wander very little.
+expect farthest_stray(595) > 1.2  // This wash happens to wander very little.
 
-test "no pixel that the brush reaches is left out" (pattern: Pattern, is_soft: Bool) {
+test "no pixel that the brush reaches is left out" (order: Order, is_soft: Bool) {
   shape = each("rectangle 20,18 50,40", "stroke 9 20,20 50,40", "ellipse 35,30 17 1")
   soft = if is_soft { "soft 12" } else { "" }
-  expect_no_pixel_left_out(ink_study(70, 60, "100 {soft} {shape}"), pattern)
+  expect_no_pixel_left_out(ink_study(70, 60, "100 {soft} {shape}"), order)
 }
 
 test "no pixel is left out of a wash that leans or bends" (
   places: [(Place, Place); 4],
   width: Length,
-  pattern: Pattern,
+  order: Order,
 ) {
   points = places.map(((x, y)) => (2 * x - 10, 2 * y - 10))
   figure = each(
@@ -76,7 +74,7 @@ test "no pixel is left out of a wash that leans or bends" (
     Figure.stroke(width, points),
   )
   wash = "100 {each("", "soft 1", "soft 7")} {figure.text()}"
-  expect_no_pixel_left_out(ink_study(60, 60, wash), pattern)
+  expect_no_pixel_left_out(ink_study(60, 60, wash), order)
 }
 
 test "each wash wanders and pools in its own way, and the same way each time" {
@@ -95,14 +93,14 @@ test "the band behind a rim gives up what the rim gains, so the middle keeps its
 // The paint creeps unevenly, so the fade may lie anywhere within its width of the shape's edge.
 test "a soft wash of any width is full inside its fade, absent outside it, and never cut short" (
   softness: Softness,
-  pattern: Pattern,
+  order: Order,
 ) {
   shape = each("rectangle -999,-999 500,999", "circle -500,1 1000")
   study = ink_study(1000, 2, "100 soft {softness} {shape}")
-  expect_no_pixel_left_out(study, pattern)
+  expect_no_pixel_left_out(study, order)
 
   var grains = List.filled(2000, 0)
-  for cell in cells_of(study, pattern) { grains[cell.pixel] = cell.grains }
+  for cell in cells_of(study, order) { grains[cell.pixel] = cell.grains }
   for pixel, amount in grains {
     if pixel % 1000 < 500 - softness - 4 { expect amount == 1000 }
     if pixel % 1000 > 500 + softness + 4 { expect amount == 0 }
@@ -152,7 +150,7 @@ test "any graded wash runs between its two strengths over the height of its own 
   // The top and the bottom have been found to within a tenth of a pixel.
   range = F64(strengths.1 - strengths.0)
   for down in [0.0, 0.3, 1.0] {
-    strength = Brush { wash, surface, pattern: 0 }.strength_at(vec2(0, top + (bottom - top) * down))
+    strength = Brush { wash, surface, order: 0 }.strength_at(vec2(0, top + (bottom - top) * down))
     expect strength.is_near(F64(strengths.0) + range * down, range.abs() * 0.1 / (bottom - top))
   }
 }

@@ -93,7 +93,7 @@ pub fn preview(sheet: Sheet) -> Preview {
 
   claim if succeeds {
     every order, deposit in result.painting.deposits {
-      deposit.cells == pouring.pour(deposit.wash, Surface(sheet), pattern: order)
+      deposit.cells == pouring.pour(deposit.wash, Surface(sheet), order)
         and deposit.settled == settling.settle(deposit.cells)
         and keeps_every_grain(deposit)
     }

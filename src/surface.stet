@@ -32,11 +32,22 @@ pub fn noise(point: Point, size: F64, pattern: Int) -> F64 {
   F64(shading.noise((turned + vec2(F64(pattern % 100) * 17, 0)).to_f32())) * 2 - 1
 }
 
+// The paper has bumps of three sizes, and each size's position here is its pattern of noise.
+table Bumps | size_in_teeth: F64 | weight: F64 {
+  medium    | 1                  | 1
+  fine      | 0.5                | 0.7
+  broad     | 2.3                | 0.35
+}
+
+// The paper uses the patterns below this, and leaves the rest for the washes.
+pub const first_wash_pattern = Bumps.all.size
+
+fn Bumps.depth_at(self, point: Point, paper: Paper) -> F64 {
+  @weight * noise(point, F64(paper.tooth) * @size_in_teeth, pattern: Int(self))
+}
+
 fn hollow_at(point: Point, paper: Paper) -> F64 {
-  tooth = F64(paper.tooth)
-  bumps =
-    noise(point, tooth, 0) + 0.7 * noise(point, tooth / 2, 1) + 0.35 * noise(point, tooth * 2.3, 2)
-  bumps.tanh()
+  Bumps.all.sum(bumps => bumps.depth_at(point, paper)).tanh()
 }
 
 // Whether each pixel of a row is reserved.
