@@ -9,17 +9,10 @@ import ./sheet { Paper, Sheet }
 // Farther than this from an edge, a wash doesn't feel it.
 pub const edge_reach = 24.0
 
-// A reserve's edge only counts this far from the center of a pixel that's really bare. That keeps
-// the whole rim of a sharp corner, such as a sail's, and none of a part that's too thin to show.
-const overhang = 2.0
-
-// A bare pixel that's farther off than this makes no difference.
-const bare_reach = edge_reach + overhang
-
 pub data Spot {
   is_reserved: Bool,
   hollow: F32,     // From -1 on top of a bump to 1 at the bottom of a hollow.
-  clearance: F32,  // The distance to the edge of reserved paper, up to `edge_reach`.
+  clearance: F32,  // The distance to the dry paper of a reserve, up to `edge_reach`.
 }
 
 pub data Surface { paper: Paper, spots: List<Spot> } where spots.size == paper.pixel_count()
@@ -53,36 +46,76 @@ fn hollow_at(point: Point, paper: Paper) -> F64 {
 // Whether each pixel of a row is reserved.
 fn reserved_in(row: Int, sheet: Sheet) -> List<Bool> {
   claim result.size == sheet.paper.width
-  claim every column, is_reserved in result {
-    is_reserved == sheet.reserves.any(reserve => reserve.covers(pixel_center(column, row)))
+  claim every column, flag in result {
+    flag == sheet.reserves.any(reserve => reserve.covers(pixel_center(column, row)))
   }
 
-  var marks = List.filled(sheet.paper.width, false)
-  for reserve in sheet.reserves { reserve.flag_covered(row, edit marks) }
-  marks
+  var is_reserved = List.filled(sheet.paper.width, false)
+  for reserve in sheet.reserves { reserve.flag_covered(row, edit is_reserved) }
+  is_reserved
 }
 
-fn leaves_any_bare(reserve: Shape, paper: Paper) -> Bool {
+fn covers_any_pixel(reserve: Shape, paper: Paper) -> Bool {
   top = reserve.bounds.low.y.to_int_clamped(0, paper.height)
-  var marks = List.filled(paper.width, false)
+  var is_reserved = List.filled(paper.width, false)
   for row in top..reserve.bounds.high.y.ceil().to_int_clamped(top, paper.height) {
-    reserve.flag_covered(row, edit marks)
-    if marks.has(true) { return true }
+    reserve.flag_covered(row, edit is_reserved)
+    if is_reserved.has(true) { return true }
   }
 
   false
 }
 
-// How far each pixel of a row is from the nearest one in that row that's bare, up to `bare_reach`.
-fn gaps_along(is_bare: [Bool]) -> List<F32> {
-  var gaps = is_bare.map(bare => if bare { F32(0) } else { F32(bare_reach) })
+// How far a reserve's edge may be from the center of a reserved pixel, and still dry a rim.
+const overhang = 2.0
+
+// A reserved pixel that's farther off than this makes no difference to a clearance.
+const max_gap = edge_reach + overhang
+
+// How far each pixel of a row is from dry paper, where a wash leaves a rim. Paper counts as dry if
+// it's both inside a reserve and within `overhang` of a reserved pixel, so the greater of the two
+// distances is the clearance. The exact edge keeps a round or slanted rim smooth. The pixels keep a
+// part that's too thin to show from drawing a dark line, and the overhang is enough to keep the
+// whole rim of a sharp corner, such as a sail's.
+fn clearances_in(row: Int, reserves: [Shape], gaps: [List<F32>]) -> List<F32> {
+  to_edges = distances_to_edges(row, gaps[row].size, reserves)
+  List.filled_by(to_edges.size, column => {
+    to_edge = to_edges[column]
+
+    // Most pixels are out of every edge's reach, and are spared the search.
+    if F64(to_edge) >= edge_reach { return to_edge }
+    max(to_edge, F32(distance_to_reserved(column, row, gaps) - overhang))
+  })
+}
+
+// How far each pixel of a row is from the nearest reserve's exact edge, up to `edge_reach`. Inside
+// a reserve it's 0 or less.
+fn distances_to_edges(row: Int, width: Int, reserves: [Shape]) -> List<F32> {
+  var distances = List.filled(width, F32(edge_reach))
+  for reserve in reserves {
+    for run in reserve.runs_near(F64(row) + 0.5, edge_reach) {
+      for column in max(run.start, 0)..min(run.end, distances.size) {
+        edit nearest = distances[column]
+        if nearest > 0 {
+          nearest = F32(-reserve.depth(pixel_center(column, row), F64(nearest)))
+        }
+      }
+    }
+  }
+
+  distances
+}
+
+// How far each pixel of a row is from the nearest reserved one in that row, up to `max_gap`.
+fn gaps_along(is_reserved: [Bool]) -> List<F32> {
+  var gaps = is_reserved.map(flag => if flag { F32(0) } else { F32(max_gap) })
   for at in 1..gaps.size { gaps[at] = min(gaps[at], gaps[at - 1] + 1) }
   for at in reverse 1..gaps.size { gaps[at - 1] = min(gaps[at - 1], gaps[at] + 1) }
   gaps
 }
 
-// How far a pixel is from the nearest bare one, up to `bare_reach`, given the gaps along each row.
-fn distance_to_bare(column: Int, row: Int, gaps: [List<F32>]) -> F64 {
+// How far a pixel is from the nearest reserved one, up to `max_gap`, given the gaps along each row.
+fn distance_to_reserved(column: Int, row: Int, gaps: [List<F32>]) -> F64 {
   var squared = F64(gaps[row][column]).powi(2), down = 1
   while F64(down * down) < squared {
     for other in [row - down, row + down] {
@@ -97,43 +130,21 @@ fn distance_to_bare(column: Int, row: Int, gaps: [List<F32>]) -> F64 {
   squared.sqrt()
 }
 
-fn clearances_in(row: Int, reserves: [Shape], gaps: [List<F32>]) -> List<F32> {
-  var clearances = List.filled(gaps[row].size, F32(edge_reach))
-  for reserve in reserves {
-    for run in reserve.runs_near(F64(row) + 0.5, edge_reach) {
-      for column in max(run.start, 0)..min(run.end, clearances.size) {
-        edit nearest = clearances[column]
-        if nearest > 0 {
-          nearest = F32(-reserve.depth(pixel_center(column, row), F64(nearest)))
-        }
-      }
-    }
-  }
-
-  for column, edit clearance in clearances {
-    if F64(clearance) < edge_reach {
-      clearance = max(clearance, F32(distance_to_bare(column, row, gaps) - overhang))
-    }
-  }
-
-  clearances
-}
-
 pub fn Surface.new(sheet: Sheet) -> Surface {
   claim result.paper == sheet.paper
   claim every pixel, spot in result.spots { spot.is_reserved == sheet.is_reserved(pixel) }
 
   paper = sheet.paper
-  reserved = parallel.filled_by(paper.height, row => reserved_in(row, sheet))
-  gaps = parallel.map(reserved, marks => gaps_along(marks))
+  is_reserved = parallel.filled_by(paper.height, row => reserved_in(row, sheet))
+  gaps = parallel.filled_by(paper.height, row => gaps_along(is_reserved[row]))
 
-  // A reserve that leaves nothing bare mustn't even widen the rim of another that's close by.
-  showing = parallel.filter(sheet.reserves, reserve => leaves_any_bare(reserve, paper))
+  // A reserve that covers no pixel mustn't even widen the rim of another that's close by.
+  showing = parallel.filter(sheet.reserves, reserve => covers_any_pixel(reserve, paper))
   clearances = parallel.filled_by(paper.height, row => clearances_in(row, showing, gaps))
   spots = parallel.filled_by(paper.pixel_count(), pixel => {
     (row, column) = (pixel / paper.width, pixel % paper.width)
     Spot {
-      is_reserved: reserved[row][column],
+      is_reserved: is_reserved[row][column],
       hollow: F32(hollow_at(paper.center_of(pixel), paper)),
       clearance: clearances[row][column],
     }
