@@ -44,12 +44,12 @@
 
 ### Recipes
 - A recipe's strengths are whole numbers from 1 to 100, and it may use one paint for both of its washes.
-- Of two equally close recipes, the one whose strengths add up to less wins, and then one wash beats two. Closeness goes by the distance, and not by the rounded miss that's shown.
+- Recipes tie only if their distances are equal, and not just the rounded misses that are shown. The one with less paint is the one whose strengths add up to less.
 - The distance in rules 7 and 8 is measured once each color has been placed in Oklab to a thousandth of a point. So a miss can be up to 0.002 less than the unrounded distance.
 - A miss of 0 is called exact, up to 1.0 hard to tell apart, up to 4.0 close, and beyond that clearly different.
 - A recipe's swatch draws only the washes that it names. They're even, with no grain or rims, and lie on the sheet's paper or on a passage's ground.
 - With no owned paint, each target says that it has no recipe, even if it's the paper's own color, and the run still succeeds. A glaze is then a mistake.
-- A ground is worked out from the pixels as they'd be saved at that line. Their red, green and blue are averaged as linear light, and each is rounded to the nearest of the 256 levels. So half black and half white is #bcbcbc. "As painted" is worked out in the same way, and its miss is that rounded color's.
+- A ground's red, green and blue are averaged as linear light, and each is rounded to the nearest of the 256 levels. So half black and half white is #bcbcbc. "As painted" is worked out in the same way, and its miss is that rounded color's.
 - A passage's heading names its ground, and it says `leave as it is`, even if nothing has been painted there yet.
 
 ### Plans

@@ -34,7 +34,7 @@ expect [1, 10, 11, 40, 41].map(miss => verdict(miss))
 const evening: [u8] = embed "../examples/evening.txt"
 
 // It has six owned paints, and its later recipes need the last two of them.
-test "the example gives the recipes that the README begins to show" {
+test "the evening example gets three recipes for each of its targets" {
   set_time_limit(120s)
   study = reading.read_sheet(evening.utf8_lossy())
   expect report(recipes.suggest(study.paper.color, study.paints, study.targets())) == """

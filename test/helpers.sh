@@ -1,6 +1,7 @@
 # What the scripts share. It has no #! line, so it isn't run as one of them.
 
-evening="$(dirname "$0")/../examples/evening.txt"
+examples="$(dirname "$0")/../examples"
+evening="$examples/evening.txt"
 lapis='paint lapis over-white #2440a8 over-black #0a1238'
 ink='paint ink over-white #101010 over-black #101010'
 

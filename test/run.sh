@@ -87,6 +87,15 @@ cmp first.txt second.txt
 cmp first/painting.ppm second/painting.ppm
 cmp first/swatches.svg second/swatches.svg
 
-# The example's painting is pinned, byte for byte. It has sharp and thin reserves, with whole rims.
+# This is README.md's first painting.
+"$PROGRAM" "$examples/study.txt" study > recipes.txt
+diff - recipes.txt <<END
+moss #7a8f45
+  lapis 34, then weld 62: #868b41 misses by 1.9 (close)
+  lapis 39: #7891c8 misses by 18.6 (clearly different)
+  weld 99, then weld 100: #eca409 misses by 19.1 (clearly different)
+END
+
+# The evening's painting is pinned, byte for byte. It has sharp and thin reserves, with whole rims.
 "$PROGRAM" "$evening" evening > /dev/null
 [ "$(cksum < evening/painting.ppm)" = '3226026372 2508016' ]
