@@ -72,20 +72,22 @@ const overhang = 2.0
 // A reserved pixel that's farther off than this makes no difference to a clearance.
 const max_gap = edge_reach + overhang
 
-// How far each pixel of a row is from dry paper, where a wash leaves a rim. Paper counts as dry if
-// it's both inside a reserve and within `overhang` of a reserved pixel, so the greater of the two
-// distances is the clearance. The exact edge keeps a round or slanted rim smooth. The pixels keep a
-// part that's too thin to show from drawing a dark line, and the overhang is enough to keep the
-// whole rim of a sharp corner, such as a sail's.
-fn clearances_in(row: Int, reserves: [Shape], gaps: [List<F32>]) -> List<F32> {
-  to_edges = distances_to_edges(row, gaps[row].size, reserves)
-  List.filled_by(to_edges.size, column => {
-    to_edge = to_edges[column]
+// How far a pixel is from dry paper, where a wash leaves a rim. Paper counts as dry if it's both
+// inside a reserve and within `overhang` of a reserved pixel, so the greater of the two distances
+// is the clearance. The exact edge keeps a round or slanted rim smooth. The pixels keep a part
+// that's too thin to show from drawing a dark line, and the overhang is enough to keep the whole
+// rim of a sharp corner, such as a sail's.
+fn clearance_at(column: Int, row: Int, to_edge: F32, gaps: [List<F32>]) -> F32 {
+  // Most pixels are out of every edge's reach, and are spared the search.
+  if F64(to_edge) >= edge_reach { return to_edge }
+  max(to_edge, F32(distance_to_reserved(column, row, gaps) - overhang))
+}
 
-    // Most pixels are out of every edge's reach, and are spared the search.
-    if F64(to_edge) >= edge_reach { return to_edge }
-    max(to_edge, F32(distance_to_reserved(column, row, gaps) - overhang))
-  })
+// The clearance of each pixel of a row. It reuses the list of distances, which is quicker.
+fn clearances_in(row: Int, reserves: [Shape], gaps: [List<F32>]) -> List<F32> {
+  var distances = distances_to_edges(row, gaps[row].size, reserves)
+  for column, edit distance in distances { distance = clearance_at(column, row, distance, gaps) }
+  distances
 }
 
 // How far each pixel of a row is from the nearest reserve's exact edge, up to `edge_reach`. Inside
