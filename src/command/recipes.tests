@@ -46,6 +46,38 @@ test "one wash is enough for its own color, and none for the paper's" with scena
   )
 }
 
+test "lapis at 30 and at 34 make different colors, alone or under weld" with scenarios {
+  expect_recipes(
+    """
+      paper 60 40 #fbf7ec
+      {lapis} granulation 60
+      {weld} granulation 0
+      target olive #868b41
+      target lichen #909242
+      target sky #849bcd
+      target haze #8fa4d0
+      """,
+    """
+      olive #868b41
+        lapis 34, then weld 62: #868b41 misses by 0.0 (exact)
+        weld 99, then weld 100: #eca409 misses by 18.2 (clearly different)
+        lapis 38: #7b93c9 misses by 18.5 (clearly different)
+      lichen #909242
+        lapis 30, then weld 62: #909242 misses by 0.0 (exact)
+        weld 99, then weld 100: #eca409 misses by 15.8 (clearly different)
+        lapis 33: #879ecd misses by 18.3 (clearly different)
+      sky #849bcd
+        lapis 34: #849bcd misses by 0.0 (exact)
+        lapis 34, then weld 1: #849bc9 misses by 0.7 (hard to tell apart)
+        weld 99, then weld 100: #eca409 misses by 25.1 (clearly different)
+      haze #8fa4d0
+        lapis 30: #8fa4d0 misses by 0.0 (exact)
+        lapis 30, then weld 1: #8fa4cc misses by 0.7 (hard to tell apart)
+        weld 99, then weld 100: #eca409 misses by 23.4 (clearly different)
+      """,
+  )
+}
+
 test "a paint is only laid twice where once won't do" with scenarios {
   expect_recipes(
     """
