@@ -3,7 +3,14 @@
 # minutes if its time went by the upright rectangles around its parts.
 set -eu
 
-. "$(dirname "$0")/helpers.sh"
+top=$(cd "$(dirname "$0")/.." && pwd)
+. "$top/test/helpers.sh"
+
+# stet test doesn't run this script, so it finds the built program and an empty folder for itself.
+PROGRAM="$top/tmp/main"
+folder=$(mktemp -d)
+trap 'rm -rf "$folder"' EXIT
+cd "$folder"
 
 # Prints the points of a reed at every fifth X: reeds FIRST_X LAST_X ROOT_Y TIP_Y LEAN
 reeds() {
